@@ -1,0 +1,3 @@
+# Statement archive
+
+An HTTP service that keeps bank statements, and stores each as its differences from a similar one.

@@ -1,0 +1,19 @@
+// The routes by which administrators give customers their keys.
+import server/auth
+import server/http { Request, Response }
+import server/verbs { Verbs }
+import ./access { Admin }
+import ./state { CustomerKey, Name, database }
+
+pub fn add_routes(edit router: http.Router<Text>) {
+  router.write("POST /customers/:customer/key", issue)
+}
+
+// A customer has one key, so this ends their earlier one.
+fn issue(admin: Admin, request: Request, customer: Name) -> Response {
+  token = auth.new_token()
+  database.write(request, admin, (state, _) => {
+    state.keys.put(customer, CustomerKey { hash: token.hash })
+    http.json(201, `{}`).with_token("key", token)
+  })
+}

@@ -1,0 +1,42 @@
+// An archive of bank statements, which stores each one as its differences from a similar one.
+// NOTES.md lists the rules that must always hold, and README.md says what checks each of them.
+
+import cores
+import settings
+import system
+import server/config
+import server/http
+import server/saved_state
+import server/saved_state_disk
+import ./access
+import ./customer_keys
+import ./state { database }
+
+fn add_routes(edit router: http.Router<Text>) {
+  customer_keys.add_routes(edit router)
+  router.health("/healthz", () => true)
+}
+
+fn main() {
+  system.private_file_modes()  // so that this machine's other users can't read what it saves
+  host = settings.host("HOST") else "127.0.0.1"
+  port = settings.port("PORT") else 8080
+  staff = access.StaffTokens.from_settings()
+  http_config = http.Config { max_body: 65_536, staff_role: access.admin_role }
+
+  // Check the settings first, since opening the data may upgrade it, and that can't be undone.
+  http_config.validate(host)
+  with saved_state.Store = saved_state_disk.open(database) {
+    cores.each(config.core_count(port), _ => {
+      http.serve(
+        host,
+        port,
+        http_config,
+        request => access.sign_in(request, staff),
+        http.coded_errors,
+        add_routes,
+        store: database.upkeep(),
+      )
+    })
+  }
+}

@@ -1,0 +1,19 @@
+// Helpers for tests that run the real server on a simulated network, disk and clock.
+import server/scenarios { TestClient, as_user }
+
+pub const settings = [
+  "ADMIN_TOKENS=root:admin-token-0123456789",
+  "MAILER_TOKENS=post:mailer-token-0123456789",
+]
+
+fn bearer(name: Str, token: Str) -> TestClient {
+  as_user(name).with_header("authorization", "Bearer {token}")
+}
+
+pub fn admin() -> TestClient { bearer("admin", "admin-token-0123456789") }
+pub fn mailer() -> TestClient { bearer("mailer", "mailer-token-0123456789") }
+
+// Issues a new key, and returns a client that uses it.
+pub fn customer(name: Str) -> TestClient {
+  bearer(name, admin().post("/customers/{name}/key", "").text_at("key"))
+}
