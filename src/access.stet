@@ -1,9 +1,11 @@
 // Who is calling, and what they may do.
+import error
 import settings
 import server/auth
 import server/config
 import server/http
 import server/store
+import server/verbs
 import ./state { database }
 
 pub const customer_role = 0
@@ -11,6 +13,7 @@ pub const mailer_role = 1
 pub const admin_role = 2
 
 pub type Admin = http.Staff<Text>
+pub type Uploader = verbs.HasRole<Text, mailer_role>
 
 pub type StaffTokens { admins: config.Tokens, mailers: config.Tokens }
 
@@ -40,4 +43,11 @@ pub fn sign_in(request: http.SignInRequest, staff: StaffTokens) -> auth.SignIn<T
     (customer, _) = holder else return :unknown
     :found("customer:{customer}", customer_role)
   })
+}
+
+// Only the customer may download a statement. Anyone else gets 404, as if it didn't exist.
+pub fn require_owner(caller: http.SignedIn<Text>, customer: Str) {
+  claim succeeds == (caller.id == "customer:{customer}")
+
+  if caller.id != "customer:{customer}" { fail error.not_found() }
 }

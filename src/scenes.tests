@@ -1,5 +1,5 @@
 // Helpers for tests that run the real server on a simulated network, disk and clock.
-import server/scenarios { TestClient, as_user }
+import server/scenarios { Reply, TestClient, as_user }
 
 pub const settings = [
   "ADMIN_TOKENS=root:admin-token-0123456789",
@@ -17,3 +17,10 @@ pub fn mailer() -> TestClient { bearer("mailer", "mailer-token-0123456789") }
 pub fn customer(name: Str) -> TestClient {
   bearer(name, admin().post("/customers/{name}/key", "").text_at("key"))
 }
+
+// Returns the path of one of a customer's statements for January.
+pub fn path(owner: Str, name: Str = "checking.txt") -> Text {
+  "/customers/{owner}/statements/2027-01-31/{name}"
+}
+
+pub fn upload(to: Str, file: [u8]) -> Reply { mailer().call_with_bytes("PUT", to, file) }

@@ -1,0 +1,27 @@
+// A family's base is stored whole, in pages, so that a range can be read without the rest.
+import ./state { State }
+
+// Saved bases depend on this, so it can't change.
+const page_size = 32_768
+
+pub fn save(edit state: State, family: Str, file: [u8]) {
+  for number in 0..file.size.ceil_div(page_size) {
+    start = number * page_size
+    state.pages.insert((family, number), copy file[start..min(start + page_size, file.size)])
+  }
+}
+
+// Returns the base's bytes from `from` up to but not including `upto`.
+pub fn read(state: State, family: Str, from: Size, upto: Size) -> List<u8> {
+  require from <= upto
+
+  var part = List<u8>()
+  part.reserve(upto - from)
+  for number in from / page_size..upto.ceil_div(page_size) {
+    page = state.pages.get((family, number)) else panic("a base has all of its pages")
+    start = number * page_size
+    part.extend(page[max(from - start, 0)..min(upto - start, page_size)])
+  }
+
+  part
+}
