@@ -51,3 +51,10 @@ pub fn require_owner(caller: http.SignedIn<Text>, customer: Str) {
 
   if caller.id != "customer:{customer}" { fail error.not_found() }
 }
+
+// Administrators may list a customer's statements too.
+pub fn require_owner_or_admin(caller: http.SignedIn<Text>, customer: Str) {
+  claim succeeds == (caller.id == "customer:{customer}" or caller.role == admin_role)
+
+  if caller.role != admin_role { require_owner(caller, customer) }
+}

@@ -11,6 +11,9 @@ pub fn add(edit state: State, edit tx: Tx, key: Key, original: Original, file: [
   state.statements.insert(key, Statement { original, family })
 }
 
-pub fn read(state: State, statement: Statement) -> List<u8> {
-  bases.read(state, statement.family, 0, statement.original.size)
+// Returns the statement's bytes from `from` up to but not including `upto`.
+pub fn read(state: State, statement: Statement, from: Size, upto: Size) -> List<u8> {
+  require from <= upto <= statement.original.size
+
+  bases.read(state, statement.family, from, upto)
 }

@@ -69,3 +69,56 @@ test "only staff upload, and only the customer downloads" with scenarios {
     for other in [bo, mailer(), admin()] { expect other.get(path("ann")).status() == 404 }
   })
 }
+
+test "a download takes a range of bytes, and conditions" with scenarios {
+  with_server(() => {
+    (ann, file) = (customer("ann"), samples.noise(1, 70_000))
+    _ = upload(path("ann"), file)
+    ranges = [
+      ("0-0", 0, 1),
+      ("32760-65540", 32_760, 65_541),
+      ("-5", 69_995, 70_000),
+      ("69000-99999", 69_000, 70_000),
+    ]
+    for (range, from, upto) in ranges {
+      reply = ann.with_header("range", "bytes={range}").get(path("ann"))
+      expect reply.status() == 206 and reply.bytes() == file[from..upto]
+      expect reply.header("content-range") == "bytes {from}-{upto - 1}/70000"
+    }
+
+    past_end = ann.with_header("range", "bytes=70000-").get(path("ann"))
+    expect past_end.status() == 416 and past_end.header("content-range") == "bytes */70000"
+
+    etag = ann.get(path("ann")).header("etag")
+    expect ann.with_header("if-none-match", etag).get(path("ann")).status() == 304
+    expect ann.with_header("if-match", `"other"`).get(path("ann")).status() == 412
+    resumed = ann.with_header("range", "bytes=9-")
+    expect resumed.with_header("if-range", etag).get(path("ann")).bytes() == file[9..]
+    expect resumed.with_header("if-range", `"other"`).get(path("ann")).bytes() == file
+  })
+}
+
+test "a customer lists their own statements by date, in pages" with scenarios {
+  with_server(() => {
+    for owner in ["an", "ann", "anna"] {
+      for month in [3, 1, 4, 2] {
+        _ = upload("/customers/{owner}/statements/2027-0{month}-01/{owner}", "x")
+      }
+    }
+
+    (ann, list) = (customer("ann"), "/customers/ann/statements")
+    expect ann.get(list).int_at("items.size") == 4
+    expect ann.get("{list}?from=2027-03-02").int_at("items.size") == 1
+    expect ann.get("{list}?through=2027-03-01").int_at("items.size") == 3
+    expect ann.get("{list}?from=2027-03-01&through=2027-01-01").int_at("items.size") == 0
+
+    query = "{list}?from=2027-02-01&through=2027-03-01&limit=1"
+    first = ann.get(query)
+    second = ann.get("{query}&cursor={first.text_at("next")}")
+    expect first.text_at("items.0.date") == "2027-02-01"
+    expect second.text_at("items.0.date") == "2027-03-01" and second.json_at("next") == "null"
+
+    expect admin().get(list).int_at("items.size") == 4
+    for other in [customer("anna"), mailer()] { expect other.get(list).status() == 404 }
+  })
+}

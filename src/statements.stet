@@ -8,10 +8,12 @@ import server/http { Request, Response, SignedIn }
 import server/verbs { Verbs }
 import ./access { Uploader }
 import ./archive
+import ./listing { Listing, Paging }
 import ./state { FileSize, Key, Name, Original, database, max_statement_size }
 
 pub fn add_routes(edit router: http.Router<Text>) {
-  router.read("GET /customers/:customer/statements/:date/:name", download)
+  router.read("GET /customers/:customer/statements", list)
+  router.stream("GET /customers/:customer/statements/:date/:name", download)
   router.with(http.Options { max_body: max_statement_size }, group => {
     group.write("PUT /customers/:customer/statements/:date/:name", upload)
   })
@@ -72,18 +74,68 @@ fn upload(
   })
 }
 
+data DateRange is http.Query { from: Date?, through: Date? }
+
+fn list(
+  caller: SignedIn<Text>,
+  request: Request,
+  customer: Name,
+  dates: DateRange,
+  paging: Paging,
+) -> Listing<StatementView> {
+  access.require_owner_or_admin(caller, customer)
+  database.read(request, state => {
+    var rows = state.statements.all().under(customer)
+    if dates.from is some(first) { rows = rows.from((customer, first)) }
+    if dates.through is some(last) { rows = rows.through((customer, last)) }
+    Listing.of(rows.page(paging.cursor, paging.limit, (key, row) => view(key, row.original)))
+  })
+}
+
 fn download(
   caller: SignedIn<Text>,
+  edit out: http.Stream,
   request: Request,
   customer: Name,
   date: Date,
   name: Name,
-) -> Response {
+) {
   access.require_owner(caller, customer)
-  (media_type, file) = database.read(request, state => {
+
+  // One read sees one version of the store, so nothing can move the statement meanwhile.
+  (original, wanted, content) = database.read(request, state => {
     statement = error.found(state.statements.get((customer, date, name)))
-    (statement.original.media_type, archive.read(state, statement))
+    size = statement.original.size
+    wanted = request.check_preconditions(version_of(statement.original))
+    content = match wanted {
+      :full => archive.read(state, statement, 0, size)
+      :partial(from, upto) => archive.read(state, statement, from, upto)
+      :not_modified => List<u8>()
+      :precondition_failed => fail error.new(412, code: "precondition_failed")
+      :unsatisfiable => fail http.range_error(size)
+    }
+
+    (statement.original, wanted, content)
   })
 
-  http.user_file_download(media_type, name, file)
+  version = version_of(original)
+  if wanted is :not_modified { return out.send(wanted.empty_response(version)) }
+
+  head = http.user_file_download(original.media_type, name, [])
+    .header("etag", version.etag())
+    .header("accept-ranges", "bytes")
+
+  out.send_with(head, body => {
+    if wanted is :partial(from, upto) {
+      body.set_range(from, upto, original.size)
+    } else {
+      body.set_length(original.size)
+    }
+
+    body.add(content)
+  })
+}
+
+fn version_of(original: Original) -> http.Version {
+  http.Version { tag: codec.hex(original.sha256), size: original.size }
 }
