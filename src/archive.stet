@@ -1,19 +1,140 @@
-// Stores statements and reads them back.
+// Finds each statement a family, stores it there, and reads it back.
+import sha256
 import server/saved_state { Tx }
 import ./bases
-import ./state { Key, Original, State, Statement }
+import ./delta { Base, Delta, Excerpt }
+import ./state { Family, FileSize, Form, Key, Original, State, Statement }
 
-pub fn add(edit state: State, edit tx: Tx, key: Key, original: Original, file: [u8]) {
+// A fingerprint of common small print may belong to any number of bases, so only the newest count.
+const max_families_per_fingerprint = 8
+
+// How many bases a file is really compared with.
+const max_candidates = 3
+
+// Returns the families whose bases share the most fingerprints with a file, best first.
+fn similar_families(state: State, sketch: [u64]) -> List<Text> {
+  var votes = Map<Text, Int>()
+  for fingerprint in sketch {
+    sharing = state.sketches.all_with_key(it => it.fingerprint, fingerprint)
+    for family in sharing.reversed().limit(max_families_per_fingerprint).keys() {
+      votes.increment(family)
+    }
+  }
+
+  // Ids sort by age, so the newer family wins a tie.
+  ranked = votes.map((family, count) => (count, copy family)).sorted().reversed()
+  ranked.first_items(max_candidates).map(((_, family)) => copy family)
+}
+
+// A file's differences from a family's base, and the bytes that they take.
+pub data Fit { family: Text, delta: Delta, size: FileSize }
+
+// Returns none unless the differences take fewer bytes than `limit`.
+pub fn fit_under(limit: FileSize, family: Str, base: Base, file: [u8]) -> Fit? {
+  delta = base.diff(file)
+  size = delta.stored_size()
+  if size < limit { Fit { family, delta, size } } else { none }
+}
+
+// Returns the smallest differences from one of these families, if they're smaller than the file.
+fn best_fit(state: State, families: [Text], file: [u8]) -> Fit? {
+  var best: Fit? = none
+  for family in families {
+    base = bases.read_whole(state, family)
+    if fit_under(best?.size else file.size, family, Base(base), file) is some(fit) { best = fit }
+  }
+
+  best
+}
+
+// Where a file would go. With no fit, it would be the base of a new family.
+pub type Plan { sketch: List<u64>, candidates: List<Text>, fit: Fit? }
+
+pub fn plan(state: State, file: [u8], sketch: [u64]) -> Plan {
+  candidates = similar_families(state, sketch)
+  Plan { sketch, candidates, fit: best_fit(state, candidates, file) }
+}
+
+// Uploads that arrive together with a new layout all find no family. Looking again keeps them from
+// founding one each.
+fn Plan.is_current(self, state: State) -> Bool {
+  if @fit is some(fit) { return state.sketches.has(fit.family) }
+  similar_families(state, @sketch) == @candidates
+}
+
+// Stores a statement. The plan has to be for this file, but may have been made before the change.
+pub fn add(
+  edit state: State,
+  edit tx: Tx,
+  key: Key,
+  original: Original,
+  file: [u8],
+  planned: Plan,
+) {
   require file.size == original.size
 
-  family = tx.new_id()
-  bases.save(edit state, family, file)
-  state.statements.insert(key, Statement { original, family })
+  fit = if planned.is_current(state) { planned.fit } else { plan(state, file, planned.sketch).fit }
+  if fit is some(found) {
+    join(edit state, key, original, found)
+  } else {
+    _ = found_family(edit state, edit tx, key, original, file, planned.sketch)
+  }
+}
+
+pub fn join(edit state: State, key: Key, original: Original, fit: Fit) {
+  state.deltas.insert(key, fit.delta)
+  enroll(edit state, key, original, fit.family, :delta(fit.size))
+}
+
+// Makes the statement the representative of a new family, and returns the family's id.
+pub fn found_family(
+  edit state: State,
+  edit tx: Tx,
+  key: Key,
+  original: Original,
+  file: [u8],
+  sketch: [u64],
+) -> Text {
+  id = tx.new_id()
+  state.families.insert(id, Family { base_size: original.size })
+  state.sketches.insert(id, copy sketch)
+  bases.save(edit state, id, file)
+  enroll(edit state, key, original, id, :base)
+  id
+}
+
+fn enroll(edit state: State, key: Key, original: Original, id: Str, form: Form) {
+  var family = state.family(id)
+  statement = Statement { original, family: id, position: family.next_position, form }
+  family.next_position += 1
+  family.members += 1
+  family.original_bytes += original.size
+  family.delta_bytes += statement.delta_size()
+  state.families.put(id, family)
+  state.statements.insert(key, statement)
+}
+
+// Returns the whole statement, once it has been checked against the upload's hash.
+pub fn read(state: State, key: Key, statement: Statement) -> List<u8> {
+  file = read_range(state, key, statement, 0, statement.original.size)
+  if sha256.sha256(file) != statement.original.sha256 { panic("a stored statement is damaged") }
+  file
 }
 
 // Returns the statement's bytes from `from` up to but not including `upto`.
-pub fn read(state: State, statement: Statement, from: Size, upto: Size) -> List<u8> {
+pub fn read_range(
+  state: State,
+  key: Key,
+  statement: Statement,
+  from: Size,
+  upto: Size,
+) -> List<u8> {
   require from <= upto <= statement.original.size
 
-  bases.read(state, statement.family, from, upto)
+  if statement.form is :base { return bases.read(state, statement.family, from, upto) }
+
+  delta = state.deltas.get(key) else panic("a statement's differences are saved with it")
+  (start, end) = delta.base_range(from, upto)
+  excerpt = bases.read(state, statement.family, start, end)
+  delta.rebuild(Excerpt { start, bytes: excerpt }, from, upto)
 }

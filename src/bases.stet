@@ -25,3 +25,7 @@ pub fn read(state: State, family: Str, from: Size, upto: Size) -> List<u8> {
 
   part
 }
+
+pub fn read_whole(state: State, family: Str) -> List<u8> {
+  read(state, family, 0, state.family(family).base_size)
+}

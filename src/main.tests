@@ -122,3 +122,18 @@ test "a customer lists their own statements by date, in pages" with scenarios {
     for other in [customer("anna"), mailer()] { expect other.get(list).status() == 404 }
   })
 }
+
+test "statements that are stored as differences come back, whole and by range" with scenarios {
+  with_server(() => {
+    ann = customer("ann")
+    for i in 0..4 { _ = upload(path("ann", "{i}"), samples.statement(1, i)) }
+    power_loss()
+    start([])
+    for i in 0..4 {
+      file = samples.statement(1, i)
+      expect ann.get(path("ann", "{i}")).bytes() == file
+      part = ann.with_header("range", "bytes=30-1599").get(path("ann", "{i}"))
+      expect part.bytes() == file[30..1_600]
+    }
+  })
+}

@@ -6,7 +6,10 @@ pub fn noise(seed: Int, size: Size) -> List<u8> {
   List.filled_by(size, _ => u8(rng.below(256)))
 }
 
-const words = ["interest", "is", "charged", "on", "the", "balance", "of", "your", "account", "and", "fees", "may", "apply", "to", "any", "overdraft"]
+const words = [
+  "interest", "is", "charged", "on", "the", "balance", "of", "your", "account", "and", "fees",
+  "may", "apply", "to", "any", "overdraft",
+]
 
 // Small print repeats a few words over and over, which makes the right match hard to find.
 fn small_print(seed: Int, size: Size) -> Text {

@@ -2,6 +2,7 @@
 import time
 import server/saved_state { Tx }
 import server/store { OnDisk, Table }
+import ./delta { Delta }
 
 const name_bytes = ascii_set_where(c => c is 'a'..='z' | 'A'..='Z' | '0'..='9' | '-' | '_' | '.')
 
@@ -25,22 +26,60 @@ pub type Key = (Text, time.Date, Text)
 // What was uploaded, which never changes.
 pub data Original { size: FileSize, sha256: [u8; 32], media_type: Text, uploaded_at: Moment }
 
-pub data Statement { original: Original, family: Text }
+// A family's representative is stored whole, as its base. The others have a row in `deltas`.
+pub type Form = base | delta(size: FileSize)
+
+// `position` counts the statements that joined the family before this one.
+pub data Statement { original: Original, family: Text, position: Int, form: Form }
+  where if form is :delta(size) { size < original.size }
+
+pub fn Statement.delta_size(self) -> FileSize {
+  match @form {
+    :base => 0
+    :delta(size) => size
+  }
+}
+
+// The statements that share one base, and their totals.
+pub data Family {
+  base_size: FileSize,
+  members: Int = 0,
+  original_bytes: Int = 0,
+  delta_bytes: Int = 0,
+  next_position: Int = 0,
+}
+
+pub data SketchIndexes { fingerprint: store.Index<u64> }
+
+pub SketchIndexes is store.Indexes<Text, List<u64>> {
+  fn add_keys(edit self, _family: Text, sketch: List<u64>) {
+    for fingerprint in sketch { @fingerprint.add(fingerprint) }
+  }
+}
 
 pub type State {
   pub keys: Table<Text, CustomerKey, OnDisk, KeyIndexes> = Table(),  // by customer
   pub statements: Table<Key, Statement, OnDisk> = Table(),
+  pub deltas: Table<Key, Delta, OnDisk> = Table(),
+  pub families: Table<Text, Family, OnDisk> = Table(),
+  // each base's fingerprints
+  pub sketches: Table<Text, List<u64>, OnDisk, SketchIndexes> = Table(),
   pub pages: Table<(Text, Int), List<u8>, OnDisk> = Table(),  // each family's base, in order
 }
 
 pub State is store.Tables
+
+// Returns a family that a saved row refers to.
+pub fn State.family(self, id: Str) -> Family {
+  @families.get(id) else panic("a family is kept while anything refers to it")
+}
 
 pub const database = saved_state.Database<State>.new()
 
 pub State is saved_state.Stored {
   fn rules(before: State, after: State, edit tx: Tx) {
     // A new table won't compile until it's listed here.
-    State { keys: _, statements, pages } = after
+    State { keys: _, statements, deltas: _, families: _, sketches: _, pages } = after
 
     originals_fixed = statements.all_changes(before.statements, (_, was, now) => {
       was is none or now is none or was?.original == now?.original

@@ -8,6 +8,7 @@ import server/http { Request, Response, SignedIn }
 import server/verbs { Verbs }
 import ./access { Uploader }
 import ./archive
+import ./fingerprints
 import ./listing { Listing, Paging }
 import ./state { FileSize, Key, Name, Original, database, max_statement_size }
 
@@ -56,9 +57,11 @@ fn upload(
   key: Key = (customer, date, name)
   file = body.bytes
   size = FileSize.of(file.size) else panic("the route limits the body's size")
-  hash = request.compute(() => sha256.sha256(file))
+  (hash, sketch) = request.compute(() => (sha256.sha256(file), fingerprints.of(file)))
   media_type = headers.content_type else "application/octet-stream"
 
+  // Compare the file with bases before the change, since other writers wait for that.
+  plan = database.read(request, state => archive.plan(state, file, sketch))
   database.write(request, uploader.caller, (state, tx) => {
     if state.statements.get(key) is some(stored) {
       if stored.original.sha256 != hash {
@@ -69,7 +72,7 @@ fn upload(
     }
 
     original = Original { size, sha256: hash, media_type, uploaded_at: tx.now }
-    archive.add(edit state, edit tx, key, original, file)
+    archive.add(edit state, edit tx, key, original, file, plan)
     http.json_of(201, view(key, original))
   })
 }
@@ -104,12 +107,13 @@ fn download(
 
   // One read sees one version of the store, so nothing can move the statement meanwhile.
   (original, wanted, content) = database.read(request, state => {
-    statement = error.found(state.statements.get((customer, date, name)))
+    key: Key = (customer, date, name)
+    statement = error.found(state.statements.get(key))
     size = statement.original.size
     wanted = request.check_preconditions(version_of(statement.original))
     content = match wanted {
-      :full => archive.read(state, statement, 0, size)
-      :partial(from, upto) => archive.read(state, statement, from, upto)
+      :full => archive.read(state, key, statement)
+      :partial(from, upto) => archive.read_range(state, key, statement, from, upto)
       :not_modified => List<u8>()
       :precondition_failed => fail error.new(412, code: "precondition_failed")
       :unsatisfiable => fail http.range_error(size)

@@ -1,0 +1,54 @@
+import ./benches { Bench }
+import ./samples
+
+test "similar files form a family, and unrelated ones don't" {
+  var bench = Bench()
+  for i in 0..10 {
+    bench.add(i, samples.statement(1, i))
+    bench.add(100 + i, samples.noise(i, 2_000))
+  }
+
+  bench.expect_intact()
+  family = bench.state.family(bench.statement(0).family)
+  expect bench.state.families.size() == 11
+  expect family.members == 10 and family.delta_bytes < 9 * 280
+}
+
+test "a file joins the family that suits it best" {
+  var bench = Bench()
+  parts = List.filled_by(6, i => samples.noise(i, 3_000))
+  for i, part in parts { bench.add(i, part) }
+  bench.add(9, concat([parts[4][..1_000], parts[1], parts[5][..1_500]]))
+  expect bench.statement(9).family == bench.statement(1).family
+  bench.expect_intact()
+}
+
+test "differences are used only when they're smaller than the file" {
+  file = samples.statement(1, 1)
+  base = samples.statement(1, 0)
+  size = Base(base).diff(file).stored_size()
+  expect fit_under(size, "f", Base(base), file) is none
+  expect fit_under(size + 1, "f", Base(base), file)?.size == size
+
+  var bench = Bench()
+  bench.add(0, base)
+  expect best_fit(bench.state, [bench.statement(0).family], samples.noise(1, 500)) is none
+}
+
+test "files that were planned before their family existed still join it" {
+  var bench = Bench()
+  files = List.filled_by(3, i => samples.statement(1, i))
+  plans = files.map(file => bench.plan(file))
+  for i, file in files { bench.add_as_planned(i, file, plans[i]) }
+  expect bench.state.families.size() == 1
+  bench.expect_intact()
+}
+
+test "differences can copy from any page of a base" {
+  var bench = Bench()
+  base = samples.noise(1, 100_000)
+  bench.add(0, base)
+  bench.add(1, concat([base[60_000..], "moved", base[..60_000]]))
+  expect bench.statement(1).delta_size() < 50
+  bench.expect_intact()
+}

@@ -1,0 +1,58 @@
+// An archive for tests that need no server.
+import sha256
+import time { Date }
+import server/saved_state { Tx }
+import ./archive
+import ./fingerprints
+import ./state { Key, Original, State, Statement }
+
+// `files` is the plain version of the archive, which keeps every file whole.
+pub data Bench { state: State, tx: Tx, files: Map<Int, List<u8>> }
+
+pub fn Bench.new() -> Bench {
+  Bench { state: State {}, tx: saved_state.fake_tx("", Moment.epoch()), files: Map() }
+}
+
+pub fn key(number: Int) -> Key {
+  ("{number}", Date { year: 2027, month: 1, day: 31 }, "a.txt")
+}
+
+pub fn Bench.statement(self, number: Int) -> Statement {
+  @state.statements.get(key(number)) else panic("there's no statement {number}")
+}
+
+// Makes an edit as the store would, and fails the test if that breaks a rule.
+pub fn Bench.change(edit self, make_edit: fn(edit State, edit Tx)) {
+  before = copy @state
+  make_edit(edit @state, edit @tx)
+  saved_state.run_rules(before, @state, edit @tx)
+  expect @tx.broken_rule is none
+}
+
+pub fn Bench.plan(self, file: [u8]) -> archive.Plan {
+  archive.plan(@state, file, fingerprints.of(file))
+}
+
+pub fn Bench.add(edit self, number: Int, file: [u8]) { @add_as_planned(number, file, @plan(file)) }
+
+pub fn Bench.add_as_planned(edit self, number: Int, file: [u8], plan: archive.Plan) {
+  original = Original {
+    size: file.size,
+    sha256: sha256.sha256(file),
+    media_type: "text/plain",
+    uploaded_at: Moment.epoch(),
+  }
+
+  @change((state, tx) => archive.add(edit state, edit tx, key(number), original, file, plan))
+  @files[number] = copy file
+}
+
+pub fn Bench.expect_intact(self) {
+  expect @state.statements.size() == @files.size
+  for number, file in @files {
+    statement = @statement(number)
+    (from, upto) = (file.size / 3, file.size / 2)
+    expect archive.read(@state, key(number), statement) == file
+    expect archive.read_range(@state, key(number), statement, from, upto) == file[from..upto]
+  }
+}
