@@ -114,11 +114,14 @@ fn enroll(edit state: State, key: Key, original: Original, id: Str, form: Form) 
   state.statements.insert(key, statement)
 }
 
-// Returns the whole statement, once it has been checked against the upload's hash.
 pub fn read(state: State, key: Key, statement: Statement) -> List<u8> {
+  read_if_intact(state, key, statement) else panic("a stored statement is damaged")
+}
+
+// Returns the whole statement, or none if that doesn't have the upload's hash.
+pub fn read_if_intact(state: State, key: Key, statement: Statement) -> List<u8>? {
   file = read_range(state, key, statement, 0, statement.original.size)
-  if sha256.sha256(file) != statement.original.sha256 { panic("a stored statement is damaged") }
-  file
+  if sha256.sha256(file) == statement.original.sha256 { file } else { none }
 }
 
 // Returns the statement's bytes from `from` up to but not including `upto`.

@@ -2,6 +2,7 @@
 import time
 import server/saved_state { Tx }
 import server/store { OnDisk, Table }
+import ./archive
 import ./delta { Delta }
 
 const name_bytes = ascii_set_where(c => c is 'a'..='z' | 'A'..='Z' | '0'..='9' | '-' | '_' | '.')
@@ -78,8 +79,8 @@ pub const database = saved_state.Database<State>.new()
 
 pub State is saved_state.Stored {
   fn rules(before: State, after: State, edit tx: Tx) {
-    // A new table won't compile until it's listed here.
-    State { keys: _, statements, deltas: _, families: _, sketches: _, pages } = after
+    // A new table won't compile until it's listed here. Sketches only guide the search for a base.
+    State { keys: _, statements, deltas, families, sketches: _, pages } = after
 
     originals_fixed = statements.all_changes(before.statements, (_, was, now) => {
       was is none or now is none or was?.original == now?.original
@@ -87,7 +88,53 @@ pub State is saved_state.Stored {
 
     tx.guard_rule("a statement is never replaced by another", originals_fixed)
 
-    bases_fixed = pages.all_old_rows(before.pages, _ => false)
-    tx.guard_rule("a base never changes", bases_fixed)
+    reads_back = statements.all_changes(before.statements, (key, _, _) => after.is_sound(key))
+      and deltas.all_changes(before.deltas, (key, _, _) => after.is_sound(key))
+
+    tx.guard_rule("whatever is saved reads back as it was uploaded", reads_back)
+
+    bases_fixed = pages.all_changes(before.pages, ((family, _), was, now) => {
+      (was is none and not before.families.has(family))
+        or (now is none and not families.has(family))
+    })
+
+    tx.guard_rule("a base doesn't change while its family exists", bases_fixed)
+
+    // A family that's missing counts as having no members.
+    members_counted = adds_up(before, after, _ => 1, family => family.members)
+    tx.guard_rule("a family counts its members, and is kept while it has any", members_counted)
+
+    sizes_add_up = adds_up(before, after, row => row.original.size, family => family.original_bytes)
+      and adds_up(before, after, row => row.delta_size(), family => family.delta_bytes)
+
+    tx.guard_rule("a family's sizes are the sums of its members'", sizes_add_up)
   }
+}
+
+// Returns whether what's saved under this key has its recorded size, and rebuilds the upload.
+fn State.is_sound(self, key: Key) -> Bool {
+  saved_size = @deltas.read(key, delta => delta.stored_size())
+  statement = @statements.get(key) else return saved_size is none
+  has_its_size = match statement.form {
+    :base => saved_size is none
+    :delta(size) => saved_size == size
+  }
+
+  has_its_size and archive.read_if_intact(self, key, statement) is not none
+}
+
+inline fn adds_up(
+  before: State,
+  after: State,
+  amount: fn(Statement) -> Int,
+  total: fn(Family) -> Int,
+) -> Bool {
+  after.statements.totals_match(
+    before.statements,
+    key: statement => statement.family,
+    amount,
+    totals: after.families,
+    totals_before: before.families,
+    total,
+  )
 }

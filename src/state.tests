@@ -1,0 +1,56 @@
+// These tests break each rule in `State.rules` on purpose. The routes never do, so nothing else
+// would notice if a rule were weakened or removed.
+import ./benches { Bench, key }
+import ./samples
+
+// Starts from a family of three, whose base is statement 0. Returns the rule that the edit breaks.
+fn broken_by(make_edit: fn(edit State, Str)) -> Text {
+  var bench = Bench()
+  for i in 0..3 { bench.add(i, samples.statement(1, i)) }
+  var after = copy bench.state
+  make_edit(edit after, bench.statement(0).family)
+  saved_state.run_rules(bench.state, after, edit bench.tx)
+  if bench.tx.broken_rule is some(broken) { "{broken.text()}" } else { "nothing" }
+}
+
+test "a statement is never replaced by another" {
+  expect broken_by((_, _) => {}) == "nothing"
+  expect broken_by((state, _) => {
+    _ = state.statements.update(key(1), row => row.original.sha256[0] ^= 1)
+  }).contains("never replaced")
+}
+
+test "whatever is saved reads back as it was uploaded" {
+  expect broken_by((state, _) => {
+    _ = state.deltas.update(key(1), delta => delta.steps[0].from += 1)
+  }).contains("reads back")
+
+  expect broken_by((state, _) => state.deltas.remove(key(1))).contains("reads back")
+  expect broken_by((state, _) => state.statements.remove(key(1))).contains("reads back")
+  expect broken_by((state, _) => {
+    _ = state.statements.update(key(1), row => row.form = :delta(1))
+  }).contains("reads back")
+}
+
+test "a base doesn't change while its family exists" {
+  expect broken_by((state, id) => state.pages.remove((id, 0))).contains("base doesn't change")
+  expect broken_by((state, id) => state.pages.put((id, 0), [])).contains("base doesn't change")
+  expect broken_by((state, id) => state.pages.put((id, 1), [])).contains("base doesn't change")
+}
+
+test "a family is kept while it has members" {
+  expect broken_by((state, id) => {
+    state.families.remove(id)
+    state.pages.remove((id, 0))
+  }).contains("is kept while")
+}
+
+test "a family's sizes are the sums of its members'" {
+  expect broken_by((state, id) => {
+    _ = state.families.update(id, family => family.delta_bytes -= 1)
+  }).contains("sums")
+
+  expect broken_by((state, id) => {
+    _ = state.families.update(id, family => family.original_bytes += 1)
+  }).contains("sums")
+}
