@@ -96,7 +96,7 @@ pub fn found_family(
   sketch: [u64],
 ) -> Text {
   id = tx.new_id()
-  state.families.insert(id, Family { base_size: original.size })
+  state.put_family(id, Family { base_size: original.size })
   state.sketches.insert(id, copy sketch)
   bases.save(edit state, id, file)
   enroll(edit state, key, original, id, :base)
@@ -110,7 +110,7 @@ fn enroll(edit state: State, key: Key, original: Original, id: Str, form: Form) 
   family.members += 1
   family.original_bytes += original.size
   family.delta_bytes += statement.delta_size()
-  state.families.put(id, family)
+  state.put_family(id, family)
   state.statements.insert(key, statement)
 }
 

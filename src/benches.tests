@@ -1,10 +1,11 @@
 // An archive for tests that need no server.
+import bytes
 import sha256
 import time { Date }
 import server/saved_state { Tx }
 import ./archive
 import ./fingerprints
-import ./state { Key, Original, State, Statement }
+import ./state { Key, Original, State, Statement, Totals }
 
 // `files` is the plain version of the archive, which keeps every file whole.
 pub data Bench { state: State, tx: Tx, files: Map<Int, List<u8>> }
@@ -49,6 +50,16 @@ pub fn Bench.add_as_planned(edit self, number: Int, file: [u8], plan: archive.Pl
 
 pub fn Bench.expect_intact(self) {
   expect @state.statements.size() == @files.size
+
+  // The totals are measured again here, from the rows that hold the bytes.
+  page_bytes = @state.pages.all().values().sum(page => page.size)
+  delta_bytes = @state.deltas.all().values().sum(delta => bytes.encode(delta).size)
+  expect @state.totals == Totals {
+    statements: @files.size,
+    original_bytes: @files.values().sum(file => file.size),
+    stored_bytes: page_bytes + delta_bytes,
+  }
+
   for number, file in @files {
     statement = @statement(number)
     (from, upto) = (file.size / 3, file.size / 2)

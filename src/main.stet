@@ -10,12 +10,14 @@ import server/saved_state
 import server/saved_state_disk
 import ./access
 import ./customer_keys
+import ./families
 import ./state { database }
 import ./statements
 
 fn add_routes(edit router: http.Router<Text>) {
   customer_keys.add_routes(edit router)
   statements.add_routes(edit router)
+  families.add_routes(edit router)
   router.health("/healthz", () => true)
 }
 

@@ -1,4 +1,5 @@
 // These tests run the real server on a simulated network, disk and clock.
+import tasks
 import server/scenarios { anonymous, kill, power_loss, start }
 import ./samples
 import ./scenes { admin, customer, mailer, path, upload }
@@ -135,5 +136,48 @@ test "statements that are stored as differences come back, whole and by range" w
       part = ann.with_header("range", "bytes=30-1599").get(path("ann", "{i}"))
       expect part.bytes() == file[30..1_600]
     }
+  })
+}
+
+test "administrators see the space that each family saves" with scenarios {
+  with_server(() => {
+    files = List.filled_by(5, i => samples.statement(1, i))
+    for i, file in files { _ = upload(path("c{i}"), file) }
+    _ = upload(path("odd"), samples.noise(1, 1_000))
+
+    families = admin().get("/families")
+    (original, stored) = (files.sum(file => file.size), families.int_at("items.0.stored_bytes"))
+    expect families.int_at("items.size") == 2 and families.int_at("items.0.statements") == 5
+    expect families.text_at("items.0.representative") == path("c0")
+    expect families.int_at("items.0.original_bytes") == original
+    expect files[0].size < stored < files[0].size + 4 * 280
+    expect families.int_at("items.0.saved_bytes") == original - stored
+    expect families.int_at("items.1.saved_bytes") == 0
+
+    one = "/families/{families.text_at("items.0.id")}"
+    expect admin().get(one).body == families.json_at("items.0")
+    expect admin().get("/families/unknown").status() == 404
+
+    total = admin().get("/savings")
+    expect total.int_at("families") == 2 and total.int_at("statements") == 6
+    expect total.int_at("stored_bytes") == stored + 1_000
+    expect total.int_at("saved_bytes") == original - stored
+
+    for other in [customer("c0"), mailer()] {
+      for report in ["/savings", "/families", one] { expect other.get(report).status() == 403 }
+    }
+  })
+}
+
+test "uploads that arrive together form one family, and only one gets a name" with scenarios {
+  with_server(() => {
+    statuses = simulate(only: [], () => tasks.map_index(4, i => {
+      upload(path("ann", "{min(i, 2)}"), samples.statement(1, i)).status()
+    }))
+
+    expect statuses.sorted() == [201, 201, 201, 409]
+    expect admin().get("/savings").int_at("families") == 1
+    winner = if statuses[2] == 201 { 2 } else { 3 }
+    expect customer("ann").get(path("ann", "2")).bytes() == samples.statement(1, winner)
   })
 }

@@ -41,6 +41,14 @@ pub fn Statement.delta_size(self) -> FileSize {
   }
 }
 
+pub data StatementIndexes { place: store.Index<(Text, Int)> }
+
+pub StatementIndexes is store.Indexes<Key, Statement> {
+  fn add_keys(edit self, _key: Key, statement: Statement) {
+    @place.add_unique((statement.family, statement.position))
+  }
+}
+
 // The statements that share one base, and their totals.
 pub data Family {
   base_size: FileSize,
@@ -48,6 +56,17 @@ pub data Family {
   original_bytes: Int = 0,
   delta_bytes: Int = 0,
   next_position: Int = 0,
+}
+
+pub fn Family.stored_bytes(self) -> Int { @base_size + @delta_bytes }
+
+// The sums over all families.
+pub data Totals { statements: Int = 0, original_bytes: Int = 0, stored_bytes: Int = 0 }
+
+fn Totals.add(edit self, family: Family, sign: Int) {
+  @statements += sign * family.members
+  @original_bytes += sign * family.original_bytes
+  @stored_bytes += sign * family.stored_bytes()
 }
 
 pub data SketchIndexes { fingerprint: store.Index<u64> }
@@ -60,12 +79,13 @@ pub SketchIndexes is store.Indexes<Text, List<u64>> {
 
 pub type State {
   pub keys: Table<Text, CustomerKey, OnDisk, KeyIndexes> = Table(),  // by customer
-  pub statements: Table<Key, Statement, OnDisk> = Table(),
+  pub statements: Table<Key, Statement, OnDisk, StatementIndexes> = Table(),
   pub deltas: Table<Key, Delta, OnDisk> = Table(),
   pub families: Table<Text, Family, OnDisk> = Table(),
   // each base's fingerprints
   pub sketches: Table<Text, List<u64>, OnDisk, SketchIndexes> = Table(),
   pub pages: Table<(Text, Int), List<u8>, OnDisk> = Table(),  // each family's base, in order
+  pub totals: Totals = Totals {},
 }
 
 pub State is store.Tables
@@ -75,12 +95,29 @@ pub fn State.family(self, id: Str) -> Family {
   @families.get(id) else panic("a family is kept while anything refers to it")
 }
 
+// Saves a family's row, and keeps the totals in step.
+pub fn State.put_family(edit self, id: Str, family: Family) {
+  if @families.get(id) is some(earlier) { @totals.add(earlier, -1) }
+  @totals.add(family, 1)
+  @families.put(id, family)
+}
+
+// Returns at most `limit` of a family's members, from a position on, in the order that they joined.
+pub fn State.members_from(self, family: Str, position: Int, limit: Int) -> List<(Key, Statement)> {
+  @statements.all_by(it => it.place).under(family).from((family, position)).limit(limit).to_list()
+}
+
+// Returns none if that member has left. The representative's position is 0.
+pub fn State.member_at(self, family: Str, position: Int) -> (Key, Statement)? {
+  @statements.find(it => it.place, (family, position))
+}
+
 pub const database = saved_state.Database<State>.new()
 
 pub State is saved_state.Stored {
   fn rules(before: State, after: State, edit tx: Tx) {
     // A new table won't compile until it's listed here. Sketches only guide the search for a base.
-    State { keys: _, statements, deltas, families, sketches: _, pages } = after
+    State { keys: _, statements, deltas, families, sketches: _, pages, totals } = after
 
     originals_fixed = statements.all_changes(before.statements, (_, was, now) => {
       was is none or now is none or was?.original == now?.original
@@ -108,6 +145,15 @@ pub State is saved_state.Stored {
       and adds_up(before, after, row => row.delta_size(), family => family.delta_bytes)
 
     tx.guard_rule("a family's sizes are the sums of its members'", sizes_add_up)
+
+    totals_add_up = families.total_change(before.families, family => family.members)
+        == i128(totals.statements) - i128(before.totals.statements)
+      and families.total_change(before.families, family => family.original_bytes)
+        == i128(totals.original_bytes) - i128(before.totals.original_bytes)
+      and families.total_change(before.families, family => family.stored_bytes())
+        == i128(totals.stored_bytes) - i128(before.totals.stored_bytes)
+
+    tx.guard_rule("the archive's totals are those of its families", totals_add_up)
   }
 }
 

@@ -54,3 +54,9 @@ test "a family's sizes are the sums of its members'" {
     _ = state.families.update(id, family => family.original_bytes += 1)
   }).contains("sums")
 }
+
+test "the archive's totals are those of its families" {
+  expect broken_by((state, _) => state.totals.statements += 1).contains("totals")
+  expect broken_by((state, _) => state.totals.original_bytes += 1).contains("totals")
+  expect broken_by((state, _) => state.totals.stored_bytes -= 1).contains("totals")
+}

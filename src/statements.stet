@@ -20,6 +20,8 @@ pub fn add_routes(edit router: http.Router<Text>) {
   })
 }
 
+pub fn path_of(key: Key) -> Text { "/customers/{key.0}/statements/{key.1}/{key.2}" }
+
 // This says nothing of how a statement is stored, which would tell a customer about others' files.
 data StatementView is Json {
   date: Date,
