@@ -3,6 +3,7 @@ import sha256
 import server/saved_state { Tx }
 import ./bases
 import ./delta { Base, Delta, Excerpt }
+import ./fingerprints
 import ./state { Family, FileSize, Form, Key, Original, State, Statement }
 
 // A fingerprint of common small print may belong to any number of bases, so only the newest count.
@@ -55,10 +56,15 @@ pub fn plan(state: State, file: [u8], sketch: [u64]) -> Plan {
   Plan { sketch, candidates, fit: best_fit(state, candidates, file) }
 }
 
+// Returns how many bytes of bases the file was compared with.
+pub fn Plan.bytes_compared(self, state: State) -> Int {
+  @candidates.sum(id => state.family(id).base_size)
+}
+
 // Uploads that arrive together with a new layout all find no family. Looking again keeps them from
 // founding one each.
 fn Plan.is_current(self, state: State) -> Bool {
-  if @fit is some(fit) { return state.sketches.has(fit.family) }
+  if @fit is some(fit) { return state.is_open(fit.family) }
   similar_families(state, @sketch) == @candidates
 }
 
@@ -87,7 +93,7 @@ pub fn join(edit state: State, key: Key, original: Original, fit: Fit) {
 }
 
 // Makes the statement the representative of a new family, and returns the family's id.
-pub fn found_family(
+fn found_family(
   edit state: State,
   edit tx: Tx,
   key: Key,
@@ -112,6 +118,29 @@ fn enroll(edit state: State, key: Key, original: Original, id: Str, form: Form) 
   family.delta_bytes += statement.delta_size()
   state.put_family(id, family)
   state.statements.insert(key, statement)
+}
+
+// Takes a statement out of the archive. Its family's base is kept until the last member has left.
+pub fn leave(edit state: State, key: Key, statement: Statement) {
+  id = statement.family
+  state.statements.remove(key)
+  if statement.form is :base { state.sketches.remove(id) } else { state.deltas.remove(key) }
+
+  var family = state.family(id)
+  family.members -= 1
+  family.original_bytes -= statement.original.size
+  family.delta_bytes -= statement.delta_size()
+  if family.members > 0 { return state.put_family(id, family) }
+
+  state.remove_family(id)
+  bases.remove(edit state, id)
+}
+
+// Makes a member of one family the representative of a new one, and returns the new one's id.
+pub fn promote(edit state: State, edit tx: Tx, key: Key, statement: Statement) -> Text {
+  file = read(state, key, statement)
+  leave(edit state, key, statement)
+  found_family(edit state, edit tx, key, statement.original, file, fingerprints.of(file))
 }
 
 pub fn read(state: State, key: Key, statement: Statement) -> List<u8> {

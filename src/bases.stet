@@ -11,6 +11,8 @@ pub fn save(edit state: State, family: Str, file: [u8]) {
   }
 }
 
+pub fn remove(edit state: State, family: Str) { _ = state.pages.remove_range(:under(family)) }
+
 // Returns the base's bytes from `from` up to but not including `upto`.
 pub fn read(state: State, family: Str, from: Size, upto: Size) -> List<u8> {
   require from <= upto

@@ -4,6 +4,7 @@ import sha256
 import time { Date }
 import server/saved_state { Tx }
 import ./archive
+import ./deletion
 import ./fingerprints
 import ./state { Key, Original, State, Statement, Totals }
 
@@ -46,6 +47,25 @@ pub fn Bench.add_as_planned(edit self, number: Int, file: [u8], plan: archive.Pl
 
   @change((state, tx) => archive.add(edit state, edit tx, key(number), original, file, plan))
   @files[number] = copy file
+}
+
+pub fn Bench.delete(edit self, number: Int) {
+  statement = @statement(number)
+  @change((state, tx) => deletion.delete(edit state, edit tx, key(number), statement))
+  _ = @files.swap_remove(number)
+}
+
+// Takes one step of the background work, or returns false if there's none left.
+pub fn Bench.step(edit self) -> Bool {
+  id = @state.families.all_by(it => it.retiring_at.index).keys().first() else return false
+  @change((state, tx) => deletion.step(edit state, edit tx, id))
+  true
+}
+
+pub fn Bench.settle(edit self) {
+  while @step() {}
+  @expect_intact()
+  expect @state.families.all().keys().all(id => @state.member_at(id, 0) is not none)
 }
 
 pub fn Bench.expect_intact(self) {

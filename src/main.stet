@@ -10,6 +10,7 @@ import server/saved_state
 import server/saved_state_disk
 import ./access
 import ./customer_keys
+import ./deletion
 import ./families
 import ./state { database }
 import ./statements
@@ -18,6 +19,7 @@ fn add_routes(edit router: http.Router<Text>) {
   customer_keys.add_routes(edit router)
   statements.add_routes(edit router)
   families.add_routes(edit router)
+  router.background(() => deletion.retire_families())
   router.health("/healthz", () => true)
 }
 

@@ -1,6 +1,6 @@
 // These tests run the real server on a simulated network, disk and clock.
 import tasks
-import server/scenarios { anonymous, kill, power_loss, start }
+import server/scenarios { anonymous, becomes_true, kill, power_loss, start, wait }
 import ./samples
 import ./scenes { admin, customer, mailer, path, upload }
 
@@ -179,5 +179,50 @@ test "uploads that arrive together form one family, and only one gets a name" wi
     expect admin().get("/savings").int_at("families") == 1
     winner = if statuses[2] == 201 { 2 } else { 3 }
     expect customer("ann").get(path("ann", "2")).bytes() == samples.statement(1, winner)
+  })
+}
+
+test "only an administrator deletes a statement" with scenarios {
+  with_server(() => {
+    ann = customer("ann")
+    _ = upload(path("ann"), "private")
+    for other in [ann, mailer()] { expect other.delete(path("ann")).status() == 403 }
+    expect admin().delete(path("ann")).status() == 204
+    expect admin().delete(path("ann")).status() == 404
+    expect ann.get(path("ann")).status() == 404
+    expect admin().get("/savings").int_at("stored_bytes") == 0
+  })
+}
+
+test "whatever fails, deleting a base damages no statement, and frees the base" with scenarios {
+  set_time_limit(5m)
+  with_server(() => {
+    ann = customer("ann")
+    for i in 0..4 { _ = upload(path("ann", "{i}"), samples.statement(1, i)) }
+    family = "/families/{admin().get("/families").text_at("items.0.id")}"
+
+    replies = simulate(() => {
+      sent = tasks.map_index(3, task => match task {
+        0 => admin().delete(path("ann", "0"))
+        1 => upload(path("ann", "4"), samples.statement(1, 4))
+        else => ann.get(path("ann", "1"))
+      })
+
+      wait(1s)
+      sent
+    })
+
+    // What was acknowledged is done, and what wasn't can be sent again.
+    deleted_again = admin().delete(path("ann", "0")).status()
+    uploaded_again = upload(path("ann", "4"), samples.statement(1, 4)).status()
+    if replies[0].end is :status(204) { expect deleted_again == 404 }
+    if replies[1].end is :status(201) { expect uploaded_again == 200 }
+    if replies[2].end is :status(200) { expect replies[2].bytes() == samples.statement(1, 1) }
+
+    expect becomes_true(5m, () => admin().get(family).status() == 404)
+    expect ann.get(path("ann", "0")).status() == 404
+    for i in 1..5 {
+      expect ann.get(path("ann", "{i}")).bytes() == samples.statement(1, i)
+    }
   })
 }

@@ -56,6 +56,13 @@ pub data Family {
   original_bytes: Int = 0,
   delta_bytes: Int = 0,
   next_position: Int = 0,
+  retiring_at: Moment? = none,  // If the representative was deleted, when more members will move.
+}
+
+pub data FamilyIndexes { retiring_at: store.Due }
+
+pub FamilyIndexes is store.Indexes<Text, Family> {
+  fn add_keys(edit self, _id: Text, family: Family) { @retiring_at.add(family.retiring_at) }
 }
 
 pub fn Family.stored_bytes(self) -> Int { @base_size + @delta_bytes }
@@ -81,7 +88,7 @@ pub type State {
   pub keys: Table<Text, CustomerKey, OnDisk, KeyIndexes> = Table(),  // by customer
   pub statements: Table<Key, Statement, OnDisk, StatementIndexes> = Table(),
   pub deltas: Table<Key, Delta, OnDisk> = Table(),
-  pub families: Table<Text, Family, OnDisk> = Table(),
+  pub families: Table<Text, Family, OnDisk, FamilyIndexes> = Table(),
   // each base's fingerprints
   pub sketches: Table<Text, List<u64>, OnDisk, SketchIndexes> = Table(),
   pub pages: Table<(Text, Int), List<u8>, OnDisk> = Table(),  // each family's base, in order
@@ -101,6 +108,14 @@ pub fn State.put_family(edit self, id: Str, family: Family) {
   @totals.add(family, 1)
   @families.put(id, family)
 }
+
+pub fn State.remove_family(edit self, id: Str) {
+  @totals.add(@family(id), -1)
+  @families.remove(id)
+}
+
+// Only a family that has its representative takes new members, and only those have sketches.
+pub fn State.is_open(self, family: Str) -> Bool { @sketches.has(family) }
 
 // Returns at most `limit` of a family's members, from a position on, in the order that they joined.
 pub fn State.members_from(self, family: Str, position: Int, limit: Int) -> List<(Key, Statement)> {

@@ -6,8 +6,9 @@ import sha256
 import time { Date }
 import server/http { Request, Response, SignedIn }
 import server/verbs { Verbs }
-import ./access { Uploader }
+import ./access { Admin, Uploader }
 import ./archive
+import ./deletion
 import ./fingerprints
 import ./listing { Listing, Paging }
 import ./state { FileSize, Key, Name, Original, database, max_statement_size }
@@ -15,6 +16,7 @@ import ./state { FileSize, Key, Name, Original, database, max_statement_size }
 pub fn add_routes(edit router: http.Router<Text>) {
   router.read("GET /customers/:customer/statements", list)
   router.stream("GET /customers/:customer/statements/:date/:name", download)
+  router.write("DELETE /customers/:customer/statements/:date/:name", delete)
   router.with(http.Options { max_body: max_statement_size }, group => {
     group.write("PUT /customers/:customer/statements/:date/:name", upload)
   })
@@ -144,4 +146,12 @@ fn download(
 
 fn version_of(original: Original) -> http.Version {
   http.Version { tag: codec.hex(original.sha256), size: original.size }
+}
+
+fn delete(admin: Admin, request: Request, customer: Name, date: Date, name: Name) -> Response {
+  database.write(request, admin, (state, tx) => {
+    key: Key = (customer, date, name)
+    deletion.delete(edit state, edit tx, key, error.found(state.statements.get(key)))
+    http.empty(204)
+  })
 }

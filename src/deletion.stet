@@ -1,0 +1,50 @@
+// Deletes statements. If one is a family's base, that family *retires*: it takes no new members,
+// its members move out in steps, and the base is freed when the last of them has gone.
+import server/jobs
+import server/saved_state { Tx }
+import ./archive
+import ./fingerprints
+import ./state { Key, State, Statement, database }
+import ./steps
+
+// A deleted base's successor is one of the members that joined last. Statements tend to be deleted
+// oldest first, so it will last.
+const successor_choices = 64
+
+pub fn delete(edit state: State, edit tx: Tx, key: Key, statement: Statement) {
+  tx.allow_when_full()
+  archive.leave(edit state, key, statement)
+  if statement.form is not :base { return }
+
+  // The member that copies the most from the old base will best suit those that it suited.
+  id = statement.family
+  members = state.statements.all_by(it => it.place).under(id)
+  latest = members.reversed().limit(successor_choices).to_list()
+  (successor_key, successor) =
+    latest.max_by(((_, member)) => member.original.size - member.delta_size()) else return
+
+  _ = archive.promote(edit state, edit tx, successor_key, successor)
+  _ = state.families.update(id, family => family.retiring_at = tx.now)
+}
+
+pub fn retire_families() {
+  jobs.when_due(database, state => state.families.times(it => it.retiring_at), step)
+}
+
+// Stores some of a retiring family's members again, as if they had just been uploaded.
+pub fn step(edit state: State, edit tx: Tx, id: Str) {
+  base_size = state.family(id).base_size
+  var work = 0
+  for (key, statement) in state.members_from(id, 0, steps.max_statements) {
+    file = archive.read(state, key, statement)
+    plan = archive.plan(state, file, fingerprints.of(file))
+    work += base_size + file.size + plan.bytes_compared(state)
+    archive.leave(edit state, key, statement)
+    archive.add(edit state, edit tx, key, statement.original, file, plan)
+    if work >= steps.max_bytes { break }
+  }
+
+  _ = state.families.update(id, family => {
+    family.retiring_at = family.retiring_at.map(time => steps.next_time(time, tx.now))
+  })
+}
