@@ -6,6 +6,7 @@ import server/saved_state { Tx }
 import ./archive
 import ./deletion
 import ./fingerprints
+import ./samples
 import ./state { Key, Original, State, Statement, Totals }
 
 // `files` is the plain version of the archive, which keeps every file whole.
@@ -13,6 +14,16 @@ pub data Bench { state: State, tx: Tx, files: Map<Int, List<u8>> }
 
 pub fn Bench.new() -> Bench {
   Bench { state: State {}, tx: saved_state.fake_tx("", Moment.epoch()), files: Map() }
+}
+
+// Returns an archive whose first statements are in one layout, and the rest in another.
+pub fn drifted(in_old_layout: Int, in_new_layout: Int) -> Bench {
+  var bench = Bench()
+  for i in 0..in_old_layout + in_new_layout {
+    bench.add(i, samples.statement(if i < in_old_layout { 1 } else { 2 }, i))
+  }
+
+  bench
 }
 
 pub fn key(number: Int) -> Key {
