@@ -4,6 +4,7 @@ import server/saved_state { Tx }
 import ./bases
 import ./delta { Base, Delta, Excerpt }
 import ./fingerprints
+import ./reviews
 import ./state { Family, FileSize, Form, Key, Original, State, Statement }
 
 // A fingerprint of common small print may belong to any number of bases, so only the newest count.
@@ -81,15 +82,16 @@ pub fn add(
 
   fit = if planned.is_current(state) { planned.fit } else { plan(state, file, planned.sketch).fit }
   if fit is some(found) {
-    join(edit state, key, original, found)
+    join(edit state, edit tx, key, original, found)
   } else {
     _ = found_family(edit state, edit tx, key, original, file, planned.sketch)
   }
 }
 
-pub fn join(edit state: State, key: Key, original: Original, fit: Fit) {
+pub fn join(edit state: State, edit tx: Tx, key: Key, original: Original, fit: Fit) {
   state.deltas.insert(key, fit.delta)
   enroll(edit state, key, original, fit.family, :delta(fit.size))
+  if reviews.is_due(state.family(fit.family).next_position) { reviews.request(edit tx, fit.family) }
 }
 
 // Makes the statement the representative of a new family, and returns the family's id.

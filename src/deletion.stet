@@ -4,6 +4,7 @@ import server/jobs
 import server/saved_state { Tx }
 import ./archive
 import ./fingerprints
+import ./reviews
 import ./state { Key, State, Statement, database }
 import ./steps
 
@@ -14,6 +15,7 @@ const successor_choices = 64
 pub fn delete(edit state: State, edit tx: Tx, key: Key, statement: Statement) {
   tx.allow_when_full()
   archive.leave(edit state, key, statement)
+  reviews.forget(edit state, edit tx, statement)
   if statement.form is not :base { return }
 
   // The member that copies the most from the old base will best suit those that it suited.

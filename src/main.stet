@@ -12,6 +12,8 @@ import ./access
 import ./customer_keys
 import ./deletion
 import ./families
+import ./proposals
+import ./reviews
 import ./state { database }
 import ./statements
 
@@ -19,6 +21,8 @@ fn add_routes(edit router: http.Router<Text>) {
   customer_keys.add_routes(edit router)
   statements.add_routes(edit router)
   families.add_routes(edit router)
+  proposals.add_routes(edit router)
+  router.background(() => reviews.run())
   router.background(() => deletion.retire_families())
   router.health("/healthz", () => true)
 }

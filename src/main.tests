@@ -226,3 +226,45 @@ test "whatever fails, deleting a base damages no statement, and frees the base" 
     }
   })
 }
+
+// Ann's first two statements are in one layout, and the rest in another.
+fn drifting(i: Int) -> List<u8> {
+  samples.statement(if i < 2 { 1 } else { 2 }, i)
+}
+
+fn upload_drifting(count: Int) {
+  for i in 0..count {
+    expect upload(path("ann", "{i}"), drifting(i)).status() == 201
+  }
+}
+
+// Waits for the first proposal, and returns its path.
+fn await_proposal() -> Text {
+  expect becomes_true(1m, () => admin().get("/proposals").int_at("items.size") == 1)
+  "/proposals/{admin().get("/proposals").text_at("items.0.id")}"
+}
+
+test "drift is noticed as a family grows, and nothing moves unasked" with scenarios {
+  with_server(() => {
+    upload_drifting(8)
+    proposal = await_proposal()
+    wait(1h)
+    shown = admin().get(proposal)
+    expect shown.text_at("status") == "proposed" and shown.int_at("estimated_saving") > 0
+    expect customer("ann").get(shown.text_at("candidate")).contains("Layout 2")
+    expect admin().get("/savings").int_at("families") == 1
+  })
+}
+
+test "an administrator can ask for a review" with scenarios {
+  with_server(() => {
+    upload_drifting(7)
+    wait(1h)
+    expect admin().get("/proposals").int_at("items.size") == 0
+
+    family = admin().get("/families").text_at("items.0.id")
+    expect admin().post("/families/unknown/review", "").status() == 404
+    expect admin().post("/families/{family}/review", "").status() == 202
+    expect admin().get(await_proposal()).text_at("family") == family
+  })
+}

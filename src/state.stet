@@ -84,6 +84,28 @@ pub SketchIndexes is store.Indexes<Text, List<u64>> {
   }
 }
 
+pub table Status | is_open: Bool {
+  proposed       | true
+  canceled       | false
+}
+
+// A proposal to make the family's member at `position` the base of a new family.
+pub data Proposal {
+  family: Text,
+  position: Int,
+  estimated_saving: Int,
+  proposed_at: Moment,
+  status: Status = :proposed,
+}
+
+pub data ProposalIndexes { open_for: store.Index<Text> }
+
+pub ProposalIndexes is store.Indexes<Text, Proposal> {
+  fn add_keys(edit self, _id: Text, proposal: Proposal) {
+    if proposal.status.is_open { @open_for.add_unique(proposal.family) }
+  }
+}
+
 pub type State {
   pub keys: Table<Text, CustomerKey, OnDisk, KeyIndexes> = Table(),  // by customer
   pub statements: Table<Key, Statement, OnDisk, StatementIndexes> = Table(),
@@ -92,6 +114,7 @@ pub type State {
   // each base's fingerprints
   pub sketches: Table<Text, List<u64>, OnDisk, SketchIndexes> = Table(),
   pub pages: Table<(Text, Int), List<u8>, OnDisk> = Table(),  // each family's base, in order
+  pub proposals: Table<Text, Proposal, OnDisk, ProposalIndexes> = Table(),
   pub totals: Totals = Totals {},
 }
 
@@ -127,12 +150,19 @@ pub fn State.member_at(self, family: Str, position: Int) -> (Key, Statement)? {
   @statements.find(it => it.place, (family, position))
 }
 
+pub fn State.open_proposal(self, family: Str) -> (Text, Proposal)? {
+  @proposals.find(it => it.open_for, family)
+}
+
 pub const database = saved_state.Database<State>.new()
 
 pub State is saved_state.Stored {
+  keeps_jobs = true
+
   fn rules(before: State, after: State, edit tx: Tx) {
     // A new table won't compile until it's listed here. Sketches only guide the search for a base.
-    State { keys: _, statements, deltas, families, sketches: _, pages, totals } = after
+    State { keys: _, statements, deltas, families, sketches: _, pages, proposals: _, totals } =
+      after
 
     originals_fixed = statements.all_changes(before.statements, (_, was, now) => {
       was is none or now is none or was?.original == now?.original

@@ -1,0 +1,58 @@
+// Reviews families for drift as they grow, and saves what's found as proposals.
+import tasks
+import server/jobs
+import server/saved_state { Tx }
+import server/store
+import ./drift { Finding }
+import ./state { Proposal, State, Statement, database }
+
+// Each job holds a family's id, which is also its owner.
+data Reviews {}
+Reviews is jobs.Queue { name = "reviews" }
+
+pub fn request(edit tx: Tx, family: Str) {
+  // One job may be running, on the family as it was before this change. A second will see it.
+  if Reviews {}.count_for(tx, family) < 2 { Reviews {}.add(edit tx, family, family) }
+}
+
+// Returns whether a family is reviewed once this many statements have joined it.
+pub fn is_due(joined: Int) -> Bool { joined is 8 | 16 | 32 | 64 | 128 or joined % 256 == 0 }
+
+pub fn run() {
+  // A review holds its sample in memory, and takes seconds if the statements are very large.
+  options = jobs.Options {
+    max_concurrent: 1,
+    try_timeout: 5m,
+    limits: tasks.Limits { cpu: :total(1m) },
+  }
+
+  Reviews {}.run(database, :one_peer, review, save, options)
+}
+
+fn review(job: jobs.Job<Text>) -> Finding? {
+  store.read_state(database.state(), state => drift.find_better_base(state, job.value))
+}
+
+// A family has one open proposal, which later reviews bring up to date until it's accepted.
+pub fn save(edit state: State, edit tx: Tx, family: Text, finding: Finding?) {
+  Finding { position, estimated_saving } = finding else return
+
+  // Statements may have been deleted or moved since the review read them.
+  if not state.is_open(family) { return }
+  if state.member_at(family, position) is none { return request(edit tx, family) }
+
+  proposal = Proposal { family, position, estimated_saving, proposed_at: tx.now }
+  match state.open_proposal(family) {
+    none => state.proposals.insert(tx.new_id(), proposal)
+    some((id, earlier)) => if earlier.status is :proposed { state.proposals.put(id, proposal) }
+  }
+}
+
+// Cancels a proposal that depended on a statement that has been deleted.
+pub fn forget(edit state: State, edit tx: Tx, deleted: Statement) {
+  (id, proposal) = state.open_proposal(deleted.family) else return
+  if deleted.form is :base or deleted.position == proposal.position {
+    state.proposals.put(id, Proposal { ..proposal, status: :canceled })
+    request(edit tx, deleted.family)
+  }
+}
