@@ -4,8 +4,11 @@ import sha256
 import time { Date }
 import server/saved_state { Tx }
 import ./archive
+import ./conversions
 import ./deletion
+import ./drift
 import ./fingerprints
+import ./reviews
 import ./samples
 import ./state { Key, Original, State, Statement, Totals }
 
@@ -66,10 +69,30 @@ pub fn Bench.delete(edit self, number: Int) {
   _ = @files.swap_remove(number)
 }
 
+// Reviews a statement's family, and returns the id of its open proposal, if it then has one.
+pub fn Bench.review(edit self, number: Int) -> Text? {
+  family = @statement(number).family
+  finding = drift.find_better_base(@state, family)
+  @change((state, tx) => reviews.save(edit state, edit tx, family, finding))
+  @state.open_proposal(family).map(((id, _)) => copy id)
+}
+
+pub fn Bench.command(edit self, proposal: Str, command: conversions.Command) {
+  @change((state, tx) => {
+    expect conversions.apply(edit state, edit tx, proposal, command) succeeds
+  })
+}
+
 // Takes one step of the background work, or returns false if there's none left.
 pub fn Bench.step(edit self) -> Bool {
-  id = @state.families.all_by(it => it.retiring_at.index).keys().first() else return false
-  @change((state, tx) => deletion.step(edit state, edit tx, id))
+  if @state.families.all_by(it => it.retiring_at.index).keys() is [family, ..] {
+    @change((state, tx) => deletion.step(edit state, edit tx, family))
+  } else if @state.proposals.all_by(it => it.due.index).keys() is [proposal, ..] {
+    @change((state, tx) => conversions.step(edit state, edit tx, proposal))
+  } else {
+    return false
+  }
+
   true
 }
 

@@ -9,6 +9,7 @@ import server/http
 import server/saved_state
 import server/saved_state_disk
 import ./access
+import ./conversions
 import ./customer_keys
 import ./deletion
 import ./families
@@ -23,6 +24,7 @@ fn add_routes(edit router: http.Router<Text>) {
   families.add_routes(edit router)
   proposals.add_routes(edit router)
   router.background(() => reviews.run())
+  router.background(() => conversions.run())
   router.background(() => deletion.retire_families())
   router.health("/healthz", () => true)
 }

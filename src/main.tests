@@ -268,3 +268,37 @@ test "an administrator can ask for a review" with scenarios {
     expect admin().get(await_proposal()).text_at("family") == family
   })
 }
+
+test "whatever fails, an accepted conversion finishes and damages nothing" with scenarios {
+  set_time_limit(5m)
+  with_server(() => {
+    upload_drifting(8)
+    (ann, proposal) = (customer("ann"), await_proposal())
+    stored_before = admin().get("/savings").int_at("stored_bytes")
+    expect admin().post("{proposal}/pause", "").status() == 409
+    expect admin().post("{proposal}/unknown", "").status() == 404
+
+    replies = simulate(() => {
+      sent = tasks.map_index(3, task => {
+        if task < 2 { admin().post("{proposal}/accept", "") } else { ann.get(path("ann", "7")) }
+      })
+
+      wait(1s)
+      sent
+    })
+
+    if replies[2].end is :status(200) { expect replies[2].bytes() == drifting(7) }
+    if not replies[..2].any(reply => reply.end is :status(200)) {
+      _ = admin().post("{proposal}/accept", "")
+    }
+
+    expect becomes_true(5m, () => admin().get(proposal).text_at("status") == "done")
+    for i in 0..8 { expect ann.get(path("ann", "{i}")).bytes() == drifting(i) }
+
+    (done, savings) = (admin().get(proposal), admin().get("/savings"))
+    expect done.int_at("conversion.converted") == 6
+      and done.int_at("conversion.percent_done") == 100
+    expect done.int_at("conversion.saved_bytes") == stored_before - savings.int_at("stored_bytes")
+    expect savings.int_at("stored_bytes") < stored_before and savings.int_at("families") == 2
+  })
+}

@@ -41,6 +41,10 @@ pub fn Statement.delta_size(self) -> FileSize {
   }
 }
 
+pub fn Statement.stored_size(self) -> FileSize {
+  if @form is :base { @original.size } else { @delta_size() }
+}
+
 pub data StatementIndexes { place: store.Index<(Text, Int)> }
 
 pub StatementIndexes is store.Indexes<Key, Statement> {
@@ -86,7 +90,21 @@ pub SketchIndexes is store.Indexes<Text, List<u64>> {
 
 pub table Status | is_open: Bool {
   proposed       | true
+  converting     | true
+  paused         | true
+  done           | false
   canceled       | false
+}
+
+// How far an accepted proposal has got. Members from `end_position` on joined after the new family
+// was founded, and so have had their choice.
+pub data Conversion {
+  target: Text,  // the new family
+  next_position: Int,
+  end_position: Int,
+  converted: Int,
+  saved_bytes: Int,
+  due: Moment,
 }
 
 // A proposal to make the family's member at `position` the base of a new family.
@@ -96,13 +114,15 @@ pub data Proposal {
   estimated_saving: Int,
   proposed_at: Moment,
   status: Status = :proposed,
+  conversion: Conversion? = none,
 }
 
-pub data ProposalIndexes { open_for: store.Index<Text> }
+pub data ProposalIndexes { open_for: store.Index<Text>, due: store.Due }
 
 pub ProposalIndexes is store.Indexes<Text, Proposal> {
   fn add_keys(edit self, _id: Text, proposal: Proposal) {
     if proposal.status.is_open { @open_for.add_unique(proposal.family) }
+    if proposal.status is :converting { @due.add(proposal.conversion?.due) }
   }
 }
 

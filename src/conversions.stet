@@ -1,0 +1,119 @@
+// Carries out an accepted proposal. Its candidate becomes the base of a new family, and then each
+// member that's smaller as differences from that base moves there.
+import error
+import json { Json }
+import server/jobs
+import server/saved_state { Tx }
+import ./archive
+import ./bases
+import ./delta { Base }
+import ./reviews
+import ./state { Conversion, Key, Proposal, State, Statement, Status, database }
+import ./steps
+
+pub type Command = accept | pause | cancel
+pub Command is Json
+
+// Returns none if the command is refused. Accepting also resumes, and a repeat does nothing.
+table status_after(status: Status, command: Command) -> Status? {
+  :proposed or :converting or :paused | :accept              => :converting
+  :converting or :paused              | :pause               => :paused
+  :proposed or :converting or :paused or :canceled | :cancel => :canceled
+  _                                   | _                    => none
+}
+
+pub fn apply(edit state: State, edit tx: Tx, id: Str, command: Command) -> Proposal {
+  proposal = error.found(state.proposals.get(id))
+  status = status_after(proposal.status, command)
+    else fail error.conflict("The proposal's status doesn't allow that.", code: "wrong_status")
+
+  var conversion = proposal.conversion
+  if status is :converting and conversion is none {
+    conversion = begin(edit state, edit tx, proposal)
+  }
+
+  changed = Proposal { ..proposal, status, conversion }
+  state.proposals.put(id, changed)
+  changed
+}
+
+fn begin(edit state: State, edit tx: Tx, proposal: Proposal) -> Conversion {
+  (key, candidate) = state.member_at(proposal.family, proposal.position)
+    else panic("deleting a candidate cancels its proposal")
+
+  Conversion {
+    target: archive.promote(edit state, edit tx, key, candidate),
+    next_position: 1,
+    end_position: state.family(proposal.family).next_position,
+    converted: 1,
+    saved_bytes: candidate.delta_size() - candidate.original.size,
+    due: tx.now,
+  }
+}
+
+pub fn run() {
+  jobs.when_due(database, state => state.proposals.times(it => it.due), step)
+}
+
+pub fn step(edit state: State, edit tx: Tx, id: Str) {
+  proposal = state.proposals.get(id) else panic("a row that's due is there")
+  var conversion = proposal.conversion else panic("a proposal that's due has been accepted")
+  stored_before = state.totals.stored_bytes
+
+  // If the new base has been deleted, nothing more may depend on it.
+  status: Status = if state.is_open(conversion.target) {
+    has_more = convert_some(edit state, edit tx, proposal.family, edit conversion)
+    if has_more { :converting } else { :done }
+  } else {
+    :canceled
+  }
+
+  conversion.saved_bytes += stored_before - state.totals.stored_bytes
+  conversion.due = steps.next_time(conversion.due, tx.now)
+  state.proposals.put(id, Proposal { ..proposal, status, conversion })
+
+  // Those that stayed behind may have another layout among them.
+  if not status.is_open { reviews.request(edit tx, proposal.family) }
+}
+
+// Looks at the next few members, and returns whether any may be left.
+fn convert_some(edit state: State, edit tx: Tx, source: Str, edit conversion: Conversion) -> Bool {
+  base_file = bases.read_whole(state, conversion.target)
+  base = Base(base_file)
+  batch = state.members_from(source, conversion.next_position, steps.max_statements)
+    .filter(((_, member)) => member.position < conversion.end_position)
+
+  var work = 0
+  for (key, member) in batch {
+    move_if_smaller(edit state, edit tx, key, member, base, edit conversion)
+    conversion.next_position = member.position + 1
+    work += state.family(source).base_size + member.original.size
+    if work >= steps.max_bytes { break }
+  }
+
+  if not batch.is_empty() { return true }
+
+  // If everyone else has left, the representative can follow, which frees the old base.
+  conversion.next_position = conversion.end_position
+  if state.family(source).members == 1 {
+    (key, member) = state.member_at(source, 0) else panic("deleting a base cancels its proposal")
+    move_if_smaller(edit state, edit tx, key, member, base, edit conversion)
+  }
+
+  false
+}
+
+fn move_if_smaller(
+  edit state: State,
+  edit tx: Tx,
+  key: Key,
+  member: Statement,
+  base: Base,
+  edit conversion: Conversion,
+) {
+  file = archive.read(state, key, member)
+  fit = archive.fit_under(member.stored_size(), conversion.target, base, file) else return
+  archive.leave(edit state, key, member)
+  archive.join(edit state, edit tx, key, member.original, fit)
+  conversion.converted += 1
+}

@@ -1,0 +1,65 @@
+import ./benches { Bench }
+import ./samples
+
+fn Bench.accept_proposal(edit self) -> Text {
+  id = @review(0) else panic("nothing was proposed")
+  @command(id, :accept)
+  id
+}
+
+fn Bench.proposal(self, id: Str) -> Proposal { @state.proposals.get(id) else panic("no proposal") }
+
+test "a conversion moves just those that gain, in steps that can be paused" {
+  var bench = benches.drifted(10, 90)
+  source = bench.statement(0).family
+  id = bench.accept_proposal()
+  sizes = List.filled_by(100, i => bench.statement(i).stored_size())
+
+  expect bench.step()
+  expect bench.proposal(id).status is :converting and bench.statement(99).family == source
+  bench.command(id, :pause)
+  expect not bench.step()
+  bench.expect_intact()
+
+  bench.command(id, :accept)
+  bench.settle()
+  expect bench.proposal(id).status is :done and bench.proposal(id).conversion?.converted == 90
+  for i, size in sizes {
+    expect (bench.statement(i).family == source) == (i < 10)
+    expect bench.statement(i).stored_size() <= size
+  }
+
+  bench.add(100, samples.statement(2, 100))
+  expect bench.statement(100).family == bench.statement(99).family
+  expect bench.review(0) is none and bench.review(99) is none
+}
+
+test "a base that everyone has left follows them" {
+  var bench = benches.drifted(1, 10)
+  _ = bench.accept_proposal()
+  bench.settle()
+  expect bench.state.families.size() == 1 and bench.statement(0).form is :delta(_)
+}
+
+test "a canceled conversion keeps what it has moved, and moves no more" {
+  var bench = benches.drifted(2, 80)
+  id = bench.accept_proposal()
+  expect bench.step()
+  bench.command(id, :cancel)
+  expect not bench.step()
+  expect bench.statement(2).family != bench.statement(0).family
+  expect bench.statement(81).family == bench.statement(0).family
+  expect apply(edit bench.state, edit bench.tx, id, :accept) fails error.Error { status: 409, .. }
+  bench.expect_intact()
+}
+
+test "deleting either base ends a conversion, and damages nothing" {
+  var bench = benches.drifted(2, 80)
+  id = bench.accept_proposal()
+  expect bench.step()
+  new_base = (bench.files.keys().first_where(i => i > 0 and bench.statement(i).form is :base))
+    else panic("no new base")
+  bench.delete(each(0, new_base))
+  bench.settle()
+  expect bench.proposal(id).status is :canceled
+}
