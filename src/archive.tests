@@ -52,3 +52,49 @@ test "differences can copy from any page of a base" {
   expect bench.statement(1).delta_size() < 50
   bench.expect_intact()
 }
+
+type Layout = Int where 0 <= it < 4
+
+type Event =
+  | upload(Layout)
+  | upload_several(Layout)
+  | upload_bytes(List<u8>)
+  | delete(u8)
+  | delete_base(u8)
+  | accept_review(u8)
+  | cancel_review(u8)
+  | step
+
+fn Bench.pick(self, choice: u8, is_wanted: fn(Statement) -> Bool) -> Int? {
+  numbers = @files.keys().filter(number => is_wanted(@statement(number)))
+  if numbers.is_empty() { none } else { numbers[Int(choice) % numbers.size] }
+}
+
+fn Bench.play(edit self, event: Event, unused: Int) {
+  match event {
+    :upload(layout) => @add(unused, samples.statement(layout, unused))
+    :upload_several(layout) => for i in unused..unused + 4 { @add(i, samples.statement(layout, i)) }
+    :upload_bytes(file) => @add(unused, file)
+    :delete(choice) => @delete(@pick(choice, _ => true) else return)
+    :delete_base(choice) => @delete(@pick(choice, row => row.form is :base) else return)
+    :accept_review(choice) | :cancel_review(choice) => {
+      proposal = @review(@pick(choice, _ => true) else return) else return
+      @command(proposal, if event is :accept_review(_) { :accept } else { :cancel })
+    }
+    :step => { _ = @step() }
+  }
+}
+
+test "after any history, the archive has what a plain one would" (events: List<Event>) {
+  set_time_limit(2m)
+  var bench = benches.drifted(2, 4)
+  for i, event in events {
+    bench.play(event, 10 + 4 * i)
+    bench.expect_intact()
+  }
+
+  bench.settle()
+  for number in bench.files.keys() { bench.delete(number) }
+  bench.expect_intact()
+  expect bench.state.proposals.all().values().all(proposal => not proposal.status.is_open)
+}

@@ -7,6 +7,7 @@ import ./state { CustomerKey, Name, database }
 
 pub fn add_routes(edit router: http.Router<Text>) {
   router.write("POST /customers/:customer/key", issue)
+  router.write("DELETE /customers/:customer/key", revoke)
 }
 
 // A customer has one key, so this ends their earlier one.
@@ -15,5 +16,12 @@ fn issue(admin: Admin, request: Request, customer: Name) -> Response {
   database.write(request, admin, (state, _) => {
     state.keys.put(customer, CustomerKey { hash: token.hash })
     http.json(201, `{}`).with_token("key", token)
+  })
+}
+
+fn revoke(admin: Admin, request: Request, customer: Name) -> Response {
+  database.write(request, admin, (state, _) => {
+    state.keys.remove(customer)
+    http.empty(204)
   })
 }

@@ -1,5 +1,7 @@
 // These tests run the real server on a simulated network, disk and clock.
 import tasks
+import server/access_test { Customer }
+import server/request_search
 import server/scenarios { anonymous, becomes_true, kill, power_loss, start, wait }
 import ./samples
 import ./scenes { admin, customer, mailer, path, upload }
@@ -238,9 +240,9 @@ fn upload_drifting(count: Int) {
   }
 }
 
-// Waits for the first proposal, and returns its path.
+// Waits for a proposal, and returns the newest one's path.
 fn await_proposal() -> Text {
-  expect becomes_true(1m, () => admin().get("/proposals").int_at("items.size") == 1)
+  expect becomes_true(1m, () => admin().get("/proposals").int_at("items.size") > 0)
   "/proposals/{admin().get("/proposals").text_at("items.0.id")}"
 }
 
@@ -301,4 +303,57 @@ test "whatever fails, an accepted conversion finishes and damages nothing" with 
     expect done.int_at("conversion.saved_bytes") == stored_before - savings.int_at("stored_bytes")
     expect savings.int_at("stored_bytes") < stored_before and savings.int_at("families") == 2
   })
+}
+
+test "a revoked key stops working, and the statements stay" with scenarios {
+  with_server(() => {
+    ann = customer("ann")
+    _ = upload(path("ann"), "private")
+    expect admin().delete("/customers/ann/key").status() == 204
+    expect ann.get(path("ann")).status() == 401
+    expect customer("ann").get(path("ann")).body == "private"
+  })
+}
+
+// The next two tests find each route by themselves, starting from these requests.
+fn set_up_customer(name: Str) -> Customer {
+  person = customer(name)
+  sender = mailer().with_header("content-type", "text/plain")
+  seed = name.bytes.sum(byte => Int(byte))
+
+  // Each customer has a family that drifts, and a statement in a family that they all share.
+  for i in 0..6 {
+    file = concat([samples.noise(seed, 400), samples.noise(seed + min(i, 1) + 1, 400), name])
+    _ = sender.call_with_bytes("PUT", path(name, "{name}-{i}.txt"), file)
+  }
+
+  families = admin().get("/families")
+  newest = families.text_at("items.{families.int_at("items.size") - 1}.id")
+  _ = admin().post("/families/{newest}/review", "")
+  _ = upload(path(name), concat([samples.statement(1, seed), name]))
+  _ = person.get("/customers/{name}/statements")
+  _ = person.get(path(name))
+
+  wait(1s)
+  proposal = "/proposals/{admin().get("/proposals").text_at("items.0.id")}"
+  _ = admin().get(proposal)
+  for command in ["accept", "pause", "cancel"] { _ = admin().post("{proposal}/{command}", "") }
+  _ = admin().delete(path(name, "{name}-5.txt"))
+
+  Customer {
+    people: [person],
+    staff: [admin(), mailer()],
+    staff_only: ["/savings", "/families/*", "/proposals/*", "PUT POST DELETE /customers/*"],
+    refused: [(mailer(), "GET POST DELETE /* except /healthz")],
+  }
+}
+
+test "each route keeps customers apart" with scenarios {
+  set_time_limit(5m)
+  access_test.run(with_server, set_up_customer)
+}
+
+test "no sequence of requests breaks a rule" (seed: request_search.Seed) with scenarios {
+  set_time_limit(5m)
+  request_search.run(with_server, seed, set_up_customer)
 }
