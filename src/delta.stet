@@ -9,17 +9,48 @@ pub data Delta is Bytes { steps: List<Step> }
 // Returns the number of bytes that it takes to save this.
 pub fn Delta.stored_size(self) -> Size { bytes.encode(self).size }
 
+// What the steps mean, which is the file that they make of a base.
+pub spec fn expanded(steps: [Step], base: [u8]) -> [u8] {
+  last = steps.last() else return []
+  copied = base[min(last.from, base.size)..min(last.from + last.size, base.size)]
+  expanded(steps[..steps.size - 1], base) + last.fresh + copied
+}
+
+pub spec fn stay_inside(steps: [Step], base: [u8]) -> Bool {
+  every step in steps { step.from + step.size <= base.size }
+}
+
+pub spec fn Delta.describes(self, file: [u8], base: [u8]) -> Bool {
+  stay_inside(@steps, base) and expanded(@steps, base) == file
+}
+
 // Some of a base's bytes, which begin at its offset `start`.
 pub data Excerpt { start: Size, bytes: [u8] }
+
+pub spec fn Excerpt.is_part_of(self, base: [u8]) -> Bool {
+  @start + @bytes.size <= base.size and @bytes == base[@start..@start + @bytes.size]
+}
 
 // Returns the file's bytes from `from` up to but not including `upto`. The excerpt has to cover
 // what `base_range` gives for them.
 pub fn Delta.rebuild(self, excerpt: Excerpt, from: Size, upto: Size) -> List<u8> {
   require from <= upto
+  claim every file: List<u8>, base: List<u8> {
+    if @describes(file, base) and excerpt.is_part_of(base) and upto <= file.size {
+      result == file[from..upto]
+    }
+  }
 
   var part = List<u8>(), at = 0
   part.reserve(upto - from)
-  for step in @steps {
+  for done, step in @steps {
+    invariant every base: List<u8> {
+      if stay_inside(@steps, base) and excerpt.is_part_of(base) {
+        at == expanded(@steps[..done], base).size
+          and part == expanded(@steps[..done], base)[min(from, at)..min(upto, at)]
+      }
+    }
+
     (fresh_low, fresh_high) = overlap(at, step.fresh.size, from, upto)
     part.extend(step.fresh[fresh_low..fresh_high])
     at += step.fresh.size
@@ -70,6 +101,8 @@ const long_key = 32
 pub type Base { pub readonly bytes: [u8], by_short: List<u32>, by_long: List<u32> }
 
 pub fn Base.new(base: [u8]) -> Base {
+  claim result.bytes == base
+
   // The spare slots keep a small base's few keys from colliding.
   slots = base.size / stride + 4_096
   var by_short = List.filled(slots, u32(0)), by_long = List.filled(slots, u32(0))
@@ -86,8 +119,13 @@ pub fn Base.new(base: [u8]) -> Base {
 
 // Returns the differences that turn this base into `file`.
 pub fn Base.diff(self, file: [u8]) -> Delta {
+  claim result.describes(file, @bytes)
+
   var steps = List<Step>(), done = 0, at = 0, shift = 0
   while at + short_key <= file.size {
+    invariant 0 <= done <= at and done <= file.size and expanded(steps, @bytes) == file[..done]
+    invariant stay_inside(steps, @bytes)
+
     found = grow(@bytes, file, done, at, @guess(file, at, at + shift))
     if found.size < min_copy {
       at += search_step(at - done)
@@ -136,6 +174,11 @@ data Match { at: Size, from: Size, size: Size }
 
 // Returns the longest match that lines `at` up with `from`, and doesn't begin before `done`.
 fn grow(base: [u8], file: [u8], done: Size, at: Size, from: Size) -> Match {
+  require done <= at
+  claim done <= result.at and result.at + result.size <= file.size
+  claim result.from + result.size <= base.size
+  claim file[result.at..result.at + result.size] == base[result.from..result.from + result.size]
+
   ahead = common_start(base[from..], file[at..])
   if ahead < short_key { return Match { at, from, size: 0 } }
 
@@ -144,6 +187,8 @@ fn grow(base: [u8], file: [u8], done: Size, at: Size, from: Size) -> Match {
 }
 
 fn common_start(a: [u8], b: [u8]) -> Size {
+  claim result <= a.size and result <= b.size and a[..result] == b[..result]
+
   limit = min(a.size, b.size)
   var size = 0
   while size + 16 <= limit and a[size..size + 16] == b[size..size + 16] { size += 16 }
@@ -152,6 +197,8 @@ fn common_start(a: [u8], b: [u8]) -> Size {
 }
 
 fn common_end(a: [u8], b: [u8]) -> Size {
+  claim result <= a.size and result <= b.size and a[a.size - result..] == b[b.size - result..]
+
   var size = 0
   while size < min(a.size, b.size) and a[a.size - 1 - size] == b[b.size - 1 - size] { size += 1 }
   size
