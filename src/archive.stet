@@ -33,6 +33,13 @@ pub data Fit { family: Text, delta: Delta, size: FileSize }
 
 // Returns none unless the differences take fewer bytes than `limit`.
 pub fn fit_under(limit: FileSize, family: Str, base: Base, file: [u8]) -> Fit? {
+  claim if result is some(fit) {
+    fit.family == family
+      and fit.delta.describes(file, base.bytes)
+      and fit.size == fit.delta.stored_size()
+      and fit.size < limit
+  }
+
   delta = base.diff(file)
   size = delta.stored_size()
   if size < limit { Fit { family, delta, size } } else { none }
@@ -40,6 +47,8 @@ pub fn fit_under(limit: FileSize, family: Str, base: Base, file: [u8]) -> Fit? {
 
 // Returns the smallest differences from one of these families, if they're smaller than the file.
 fn best_fit(state: State, families: [Text], file: [u8]) -> Fit? {
+  claim if result is some(fit) { fit.delta.stored_size() < file.size }
+
   var best: Fit? = none
   for family in families {
     base = bases.read_whole(state, family)
@@ -155,6 +164,16 @@ pub fn read_if_intact(state: State, key: Key, statement: Statement) -> List<u8>?
   if sha256.sha256(file) == statement.original.sha256 { file } else { none }
 }
 
+// Whether these rows store `file`, with `base` as their family's base.
+spec fn stores(state: State, key: Key, statement: Statement, file: [u8], base: [u8]) -> Bool {
+  file.size == statement.original.size
+    and bases.holds(state, statement.family, base)
+    and match statement.form {
+      :base => file == base
+      :delta(_) => state.deltas.row(key) is some(delta) and delta.describes(file, base)
+    }
+}
+
 // Returns the statement's bytes from `from` up to but not including `upto`.
 pub fn read_range(
   state: State,
@@ -164,6 +183,13 @@ pub fn read_range(
   upto: Size,
 ) -> List<u8> {
   require from <= upto <= statement.original.size
+  claim every file: List<u8>, base: List<u8> {
+    if stores(state, key, statement, file, base) { result == file[from..upto] }
+  }
+
+  // It takes one base, and no other statement.
+  claim bases.read.calls.size <= 1
+  claim before bases.read(_, family, _, _) { family == statement.family }
 
   if statement.form is :base { return bases.read(state, statement.family, from, upto) }
 

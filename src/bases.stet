@@ -4,8 +4,24 @@ import ./state { State }
 // Saved bases depend on this, so it can't change.
 const page_size = 32_768
 
+// Whether the family's pages are those of this base.
+pub spec fn holds(state: State, family: Str, base: [u8]) -> Bool {
+  every number in 0..base.size.ceil_div(page_size) { has_page(state, family, base, number) }
+}
+
+spec fn has_page(state: State, family: Str, base: [u8], number: Int) -> Bool {
+  start = number * page_size
+  0 <= start < base.size
+    and state.pages.row((family, number)) is some(page)
+    and page == base[start..min(start + page_size, base.size)]
+}
+
 pub fn save(edit state: State, family: Str, file: [u8]) {
+  claim holds(state, family, file)
+
   for number in 0..file.size.ceil_div(page_size) {
+    invariant every saved in 0..number { has_page(state, family, file, saved) }
+
     start = number * page_size
     state.pages.insert((family, number), copy file[start..min(start + page_size, file.size)])
   }
@@ -16,10 +32,19 @@ pub fn remove(edit state: State, family: Str) { _ = state.pages.remove_range(:un
 // Returns the base's bytes from `from` up to but not including `upto`.
 pub fn read(state: State, family: Str, from: Size, upto: Size) -> List<u8> {
   require from <= upto
+  claim every base: List<u8> {
+    if holds(state, family, base) and upto <= base.size { result == base[from..upto] }
+  }
 
   var part = List<u8>()
   part.reserve(upto - from)
   for number in from / page_size..upto.ceil_div(page_size) {
+    invariant every base: List<u8> {
+      if holds(state, family, base) and upto <= base.size {
+        part == base[from..(number * page_size).clamp(from, upto)]
+      }
+    }
+
     page = state.pages.get((family, number)) else panic("a base has all of its pages")
     start = number * page_size
     part.extend(page[max(from - start, 0)..min(upto - start, page_size)])

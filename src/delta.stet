@@ -67,6 +67,10 @@ pub fn Delta.rebuild(self, excerpt: Excerpt, from: Size, upto: Size) -> List<u8>
 // Returns the smallest range of the base that has all that this range of the file copies.
 pub fn Delta.base_range(self, from: Size, upto: Size) -> (Size, Size) {
   require from <= upto
+  claim result.0 <= result.1
+  claim every base: List<u8> {
+    if stay_inside(@steps, base) { result.1 <= base.size }
+  }
 
   var needed: (Size, Size)? = none, at = 0
   for step in @steps {
