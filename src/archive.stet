@@ -133,6 +133,16 @@ fn enroll(edit state: State, key: Key, original: Original, id: Str, form: Form) 
 
 // Takes a statement out of the archive. Its family's base is kept until the last member has left.
 pub fn leave(edit state: State, key: Key, statement: Statement) {
+  claim state.statements.row(key) is none
+  claim state.statements.differs_only_at(old state.statements, key)
+  claim state.deltas.differs_only_at(old state.deltas, key)
+  claim every family: Text, number: Int {
+    is_last = (old state).families.row(family) is some(row) and row.members <= 1
+    if family != statement.family or not is_last {
+      state.pages.row((family, number)) == (old state).pages.row((family, number))
+    }
+  }
+
   id = statement.family
   state.statements.remove(key)
   if statement.form is :base { state.sketches.remove(id) } else { state.deltas.remove(key) }

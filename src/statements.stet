@@ -92,6 +92,10 @@ fn list(
   dates: DateRange,
   paging: Paging,
 ) -> Listing<StatementView> {
+  claim if succeeds {
+    caller.id == "customer:{customer}" or caller.role == access.admin_role
+  }
+
   access.require_owner_or_admin(caller, customer)
   database.read(request, state => {
     var rows = state.statements.all().under(customer)
@@ -109,6 +113,8 @@ fn download(
   date: Date,
   name: Name,
 ) {
+  claim before archive.read_range(_, key, _, _, _) { caller.id == "customer:{key.0}" }
+
   access.require_owner(caller, customer)
 
   // One read sees one version of the store, so nothing can move the statement meanwhile.
