@@ -16,10 +16,17 @@ pub Command is Json
 
 // Returns none if the command is refused. Accepting also resumes, and a repeat does nothing.
 table status_after(status: Status, command: Command) -> Status? {
-  :proposed or :converting or :paused | :accept              => :converting
-  :converting or :paused              | :pause               => :paused
-  :proposed or :converting or :paused or :canceled | :cancel => :canceled
-  _                                   | _                    => none
+  :done     | _       => none
+  _         | :cancel => :canceled
+  :canceled | _       => none
+  _         | :accept => :converting
+  :proposed | :pause  => none
+  _         | :pause  => :paused
+}
+
+// A proposal that has ended may have lost its bases, so it must never run again.
+claim every status: Status, command: Command {
+  if status_after(status, command) is some(next) and next.is_open { status.is_open }
 }
 
 pub fn apply(edit state: State, edit tx: Tx, id: Str, command: Command) -> Proposal {

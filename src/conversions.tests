@@ -63,3 +63,16 @@ test "deleting either base ends a conversion, and damages nothing" {
   bench.settle()
   expect bench.proposal(id).status is :canceled
 }
+
+test "each command gives the status that it names, where it's allowed" {
+  outcomes = Status.all.map(
+    status => Command.all.map(command => status_after(status, command)?.name else "-").join(" ")
+  )
+  expect outcomes == [
+    "converting - canceled",
+    "converting paused canceled",
+    "converting paused canceled",
+    "- - -",
+    "- - canceled",
+  ]
+}

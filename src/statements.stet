@@ -113,6 +113,7 @@ fn download(
   date: Date,
   name: Name,
 ) {
+  claim if succeeds { caller.id == "customer:{customer}" }
   claim before archive.read_range(_, key, _, _, _) { caller.id == "customer:{key.0}" }
 
   access.require_owner(caller, customer)
