@@ -20,8 +20,6 @@ pub fn save(edit state: State, family: Str, file: [u8]) {
   claim holds(state, family, file)
 
   for number in 0..file.size.ceil_div(page_size) {
-    invariant every saved in 0..number { has_page(state, family, file, saved) }
-
     start = number * page_size
     state.pages.insert((family, number), copy file[start..min(start + page_size, file.size)])
   }

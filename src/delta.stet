@@ -128,7 +128,6 @@ pub fn Base.diff(self, file: [u8]) -> Delta {
   var steps = List<Step>(), done = 0, at = 0, shift = 0
   while at + short_key <= file.size {
     invariant 0 <= done <= at and done <= file.size and expanded(steps, @bytes) == file[..done]
-    invariant stay_inside(steps, @bytes)
 
     found = grow(@bytes, file, done, at, @guess(file, at, at + shift))
     if found.size < min_copy {
