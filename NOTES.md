@@ -19,3 +19,29 @@
 5. A conversion that's interrupted loses nothing, and goes on from where it stopped.
 6. No other customer can see my statements.
 7. The savings that administrators see add up to what's stored.
+
+## Other rules
+- A customer's id and a file's name have 1 to 128 letters, digits, dots, hyphens or underscores. A
+  path with any other gets 404.
+- A customer needs no account before statements are uploaded for them. Nothing limits how much
+  staff may upload, apart from the disk.
+- To correct a statement, delete it and upload it again.
+- Another customer's statements get 404, and a customer is never told how theirs are stored.
+- A download has the upload's Content-Type, except that HTML and scripts are sent as plain text.
+- A request for several byte ranges gets the whole file.
+- A file joins a family whenever that's smaller than storing it whole, however slightly. It's
+  compared with the three bases that share the most fingerprints with it.
+- A file of under 32 bytes has no fingerprints, and is stored whole. Files are compared as they're
+  sent, so compressed or encrypted ones save little.
+- A family is one base and the statements that use it. So an accepted proposal founds a new family,
+  and only those that get smaller move there. Families aren't merged.
+- A family is reviewed when 8, 16, 32, 64 and 128 statements have joined it, then after every 256,
+  and when a conversion finishes. A base is proposed if it shrinks a sample's differences by a tenth,
+  and is estimated to save more than it costs.
+- A family has one open proposal. Later reviews update it until it's accepted.
+- Deleting a proposal's candidate, or either of its bases, cancels it. A canceled conversion keeps
+  what it has moved.
+- When a base is deleted, one of its family's latest members founds a new family, and the rest are
+  stored again. Until they all have been, the old family is listed with no representative.
+- Deleted bytes can stay in the store's files until it next merges them.
+- The sizes that administrators see count bases and differences, and not the store's own overhead.
