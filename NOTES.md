@@ -37,7 +37,8 @@
   and only those that get smaller move there. Families aren't merged.
 - A family is reviewed when 8, 16, 32, 64 and 128 statements have joined it, then after every 256,
   and when a conversion finishes. A base is proposed if it shrinks a sample's differences by a tenth,
-  and is estimated to save more than it costs.
+  and is estimated to save more than it costs. The estimate comes from a few dozen statements, so
+  it's rough.
 - A family has one open proposal. Later reviews update it until it's accepted.
 - Deleting a proposal's candidate, or either of its bases, cancels it. A canceled conversion keeps
   what it has moved.

@@ -1,5 +1,5 @@
 // Looks for a member of a family that would be a better base for some of the others. It tries a few
-// candidates on a sample, so it takes as long for a million members as for a dozen.
+// candidates on a few samples, so it's quick even for a million members.
 import ./archive
 import ./delta { Base }
 import ./state { State, Statement }
@@ -17,18 +17,27 @@ const min_percent_gained = 10
 // A better base, by its position in the family. The saving is net of storing that base whole.
 pub data Finding { position: Int, estimated_saving: Int }
 
-pub fn find_better_base(state: State, id: Str) -> Finding? {
+pub fn find_better_base(state: State, id: Str, first_span: Int = latest_count) -> Finding? {
   if not state.is_open(id) { return none }
 
   family = state.family(id)
   var findings = findings_among(state, id, 1, family.members - 1)
-  first_latest = family.next_position - latest_count
-  if first_latest > 1 {
-    latest = state.statements.all_by(it => it.place).under(id).from((id, first_latest))
-    findings.append(findings_among(state, id, first_latest, latest.count()))
+
+  // Drift among the latest members is followed back, to see how many of the earlier ones it
+  // affects.
+  var span = first_span
+  while span < family.next_position - 1 {
+    first = family.next_position - span
+    latest = state.statements.all_by(it => it.place).under(id).from((id, first))
+    found = findings_among(state, id, first, latest.count())
+    if found.is_empty() { break }
+    findings.append(found)
+    span *= 4
   }
 
-  findings.max_by(finding => finding.estimated_saving)
+  findings
+    .filter(finding => finding.estimated_saving > 0)
+    .max_by(finding => finding.estimated_saving)
 }
 
 data Sampled { statement: Statement, file: List<u8> }
@@ -58,7 +67,7 @@ fn take_sample(state: State, id: Str, first: Int) -> List<Sampled> {
   sample
 }
 
-// Returns none unless the sample's member `at` is worth making a base.
+// Returns none unless the sample's member `at` would be a clearly better base.
 fn judge(sample: [Sampled], at: Size, population: Int) -> Finding? {
   candidate = sample[at].statement
   base = Base(sample[at].file)
@@ -74,9 +83,5 @@ fn judge(sample: [Sampled], at: Size, population: Int) -> Finding? {
 
   cost = candidate.original.size - candidate.delta_size()
   estimated_saving = gained * (population - 1) / (sample.size - 1) - cost
-  if estimated_saving > 0 {
-    Finding { position: candidate.position, estimated_saving }
-  } else {
-    none
-  }
+  Finding { position: candidate.position, estimated_saving }
 }

@@ -43,3 +43,12 @@ test "a family that's retiring or gone gets no new base" {
   expect find_better_base(bench.state, id) is none
   expect find_better_base(bench.state, "unknown") is none
 }
+
+test "the estimate covers recent drift that goes back beyond the latest members" {
+  bench = benches.drifted(450, 88)
+  finding = find_better_base(bench.state, bench.statement(0).family, first_span: 32)
+    else panic("nothing was found")
+
+  drifted_bytes = List.filled_by(88, i => bench.statement(450 + i).delta_size()).sum()
+  expect drifted_bytes / 2 < finding.estimated_saving < drifted_bytes
+}
