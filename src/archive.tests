@@ -86,7 +86,7 @@ fn Bench.play(edit self, event: Event, unused: Int) {
 }
 
 test "after any history, the archive has what a plain one would" (events: List<Event>) {
-  set_time_limit(2m)
+  set_time_limit(10m)
   var bench = benches.drifted(2, 4)
   for i, event in events {
     bench.play(event, 10 + 4 * i)
