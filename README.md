@@ -67,3 +67,6 @@ A list takes `limit` and `cursor`, and returns `items` and `next`, which is the 
 finish. The tests compare generated histories with a plain archive, and simulate crashes, power
 failures, disk faults and races. test/largest.stet runs the built server on 8 MiB files, and
 slow/million.stet on a million statements.
+
+In that run, on four cores, 20.2 GB of statements came to 239 MB of bases and differences, in a
+data folder of about 650 MB. The server took 2,300 uploads a second, in about 110 MB of memory.
