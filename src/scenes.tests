@@ -6,7 +6,7 @@ pub const settings = [
   "MAILER_TOKENS=post:mailer-token-0123456789",
 ]
 
-fn bearer(name: Str, token: Str) -> TestClient {
+pub fn bearer(name: Str, token: Str) -> TestClient {
   as_user(name).with_header("authorization", "Bearer {token}")
 }
 

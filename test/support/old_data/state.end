@@ -1,0 +1,2 @@
+
+3900197379 126939 101 2 6916

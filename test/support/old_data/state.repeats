@@ -1,0 +1,1 @@
+pÒCr¥9OÜ•Ü!{:–°ÔpRépÑ¶á.Ú9c/Yá™<4
