@@ -271,6 +271,24 @@ test "an administrator can ask for a review" with scenarios {
   })
 }
 
+test "when a conversion ends, another layout among those that stayed is noticed" with scenarios {
+  with_server(() => {
+    heading = samples.noise(0, 1_000)
+    for i, layout in [1, 2, 2, 2, 2, 3, 3, 3] {
+      _ = upload(path("ann", "{i}"), concat([heading, samples.noise(layout, 500), "{i}"]))
+    }
+
+    first = await_proposal()
+    expect admin().post("{first}/accept", "").status() == 200
+    expect becomes_true(1m, () => admin().get("/proposals").int_at("items.size") == 2)
+    expect admin().get(first).text_at("status") == "done"
+
+    second = admin().get(await_proposal())
+    expect second.text_at("status") == "proposed"
+    expect second.text_at("family") == admin().get(first).text_at("family")
+  })
+}
+
 test "whatever fails, an accepted conversion finishes and damages nothing" with scenarios {
   set_time_limit(5m)
   with_server(() => {
