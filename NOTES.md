@@ -44,5 +44,7 @@
   what it has moved.
 - When a base is deleted, one of its family's latest members founds a new family, and the rest are
   stored again. Until they all have been, the old family is listed with no representative.
+- On a full disk, uploads get 507, and downloads and deletions go on. But deleting a base of over
+  about 600 KB that others use gets 507 too, since its successor has to be stored whole.
 - Deleted bytes can stay in the store's files until it next merges them.
 - The sizes that administrators see count bases and differences, and not the store's own overhead.

@@ -13,6 +13,10 @@ import ./steps
 const successor_choices = 64
 
 pub fn delete(edit state: State, edit tx: Tx, key: Key, statement: Statement) {
+  // Deleting is how room is made. No test can see this, since on a full disk the store lets an
+  // administrator's small changes through anyway.
+  claim Tx.allow_when_full called
+
   tx.allow_when_full()
   archive.leave(edit state, key, statement)
   reviews.forget(edit state, edit tx, statement)

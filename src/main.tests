@@ -2,7 +2,7 @@
 import tasks
 import server/access_test { Customer }
 import server/request_search
-import server/scenarios { anonymous, becomes_true, kill, power_loss, start, wait }
+import server/scenarios { anonymous, becomes_true, kill, main_host, power_loss, start, wait }
 import ./samples
 import ./scenes { admin, customer, mailer, path, upload }
 
@@ -193,6 +193,44 @@ test "only an administrator deletes a statement" with scenarios {
     expect admin().delete(path("ann")).status() == 404
     expect ann.get(path("ann")).status() == 404
     expect admin().get("/savings").int_at("stored_bytes") == 0
+  })
+}
+
+fn set_free_space(size: Int) {
+  main_host().edit_disk(disk => { disk.free_bytes = size })
+}
+
+test "on a full disk, uploads are refused, and even a base can be deleted" with scenarios {
+  with_server(() => {
+    (ann, layout) = (customer("ann"), samples.noise(1, 100_000))
+    for i in 0..5 { _ = upload(path("ann", "{i}"), concat([layout, "{i}"])) }
+    family = "/families/{admin().get("/families").text_at("items.0.id")}"
+
+    set_free_space(0)
+    expect upload(path("ann", "new"), samples.noise(2, 100_000)).status() == 507
+    for i in [1, 0] { expect admin().delete(path("ann", "{i}")).status() == 204 }
+    for i in 2..5 {
+      expect ann.get(path("ann", "{i}")).bytes() == concat([layout, "{i}"])
+    }
+
+    set_free_space(1 << 30)
+    expect becomes_true(5m, () => admin().get(family).status() == 404)
+    expect admin().get("/savings").int_at("statements") == 3
+  })
+}
+
+test "on a full disk, a large base is kept until there's room for its successor" with scenarios {
+  with_server(() => {
+    (ann, layout) = (customer("ann"), samples.noise(1, 1 << 20))
+    for i in 0..2 { _ = upload(path("ann", "{i}"), concat([layout, "{i}"])) }
+
+    set_free_space(0)
+    expect admin().delete(path("ann", "0")).status() == 507
+    expect ann.get(path("ann", "0")).bytes() == concat([layout, "0"])
+
+    set_free_space(1 << 30)
+    expect becomes_true(1m, () => admin().delete(path("ann", "0")).status() == 204)
+    expect ann.get(path("ann", "1")).bytes() == concat([layout, "1"])
   })
 }
 
