@@ -63,6 +63,8 @@ type Event =
   | delete_base(u8)
   | accept_review(u8)
   | cancel_review(u8)
+  | pause_all
+  | resume_all
   | step
 
 fn Bench.pick(self, choice: u8, is_wanted: fn(Statement) -> Bool) -> Int? {
@@ -80,6 +82,10 @@ fn Bench.play(edit self, event: Event, unused: Int) {
     :accept_review(choice) | :cancel_review(choice) => {
       proposal = @review(@pick(choice, _ => true) else return) else return
       @command(proposal, if event is :accept_review(_) { :accept } else { :cancel })
+    }
+    :pause_all | :resume_all => for (id, proposal) in @state.proposals.all().to_list() {
+      if proposal.status is not (:converting | :paused) { continue }
+      @command(id, if event is :pause_all { :pause } else { :accept })
     }
     :step => { _ = @step() }
   }

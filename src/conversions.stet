@@ -67,7 +67,7 @@ pub fn step(edit state: State, edit tx: Tx, id: Str) {
   var conversion = proposal.conversion else panic("a proposal that's due has been accepted")
   stored_before = state.totals.stored_bytes
 
-  // If the new base has been deleted, nothing more may depend on it.
+  // The new base may itself have moved to a later one, and then nothing more can depend on it.
   status: Status = if state.is_open(conversion.target) {
     has_more = convert_some(edit state, edit tx, proposal.family, edit conversion)
     if has_more { :converting } else { :done }

@@ -9,6 +9,10 @@ fn Bench.accept_proposal(edit self) -> Text {
 
 fn Bench.proposal(self, id: Str) -> Proposal { @state.proposals.get(id) else panic("no proposal") }
 
+fn Bench.new_base(self) -> Int {
+  @files.keys().first_where(i => i > 0 and @statement(i).form is :base) else panic("no new base")
+}
+
 test "a conversion moves just those that gain, in steps that can be paused" {
   var bench = benches.drifted(10, 90)
   source = bench.statement(0).family
@@ -57,9 +61,46 @@ test "deleting either base ends a conversion, and damages nothing" {
   var bench = benches.drifted(2, 80)
   id = bench.accept_proposal()
   expect bench.step()
-  new_base = (bench.files.keys().first_where(i => i > 0 and bench.statement(i).form is :base))
-    else panic("no new base")
-  bench.delete(each(0, new_base))
+  bench.delete(each(0, bench.new_base()))
+  bench.settle()
+  expect bench.proposal(id).status is :canceled
+}
+
+test "deleting either base cancels a paused conversion, and its family can have another" {
+  var bench = benches.drifted(2, 80)
+  id = bench.accept_proposal()
+  bench.command(id, :pause)
+  source = bench.statement(0).family
+  bench.delete(each(0, bench.new_base()))
+  expect bench.proposal(id).status is :canceled and bench.state.open_proposal(source) is none
+  bench.settle()
+}
+
+test "deleting a statement that has been converted doesn't cancel the conversion" {
+  var bench = benches.drifted(2, 80)
+  id = bench.accept_proposal()
+  expect bench.step()
+  bench.delete(if bench.new_base() == 2 { 3 } else { 2 })
+  bench.settle()
+  expect bench.proposal(id).status is :done
+}
+
+test "a conversion is canceled if its new base has moved to a later one" {
+  var bench = benches.drifted(2, 10)
+  id = bench.accept_proposal()
+  bench.command(id, :pause)
+
+  new_base = bench.new_base()
+  for i in 20..24 {
+    bench.add(i, concat([bench.files[new_base], samples.noise(1, 9_000)]))
+  }
+
+  later = bench.review(new_base) else panic("nothing was proposed")
+  bench.command(later, :accept)
+  bench.settle()
+  expect bench.statement(new_base).form is :delta(_)
+
+  bench.command(id, :accept)
   bench.settle()
   expect bench.proposal(id).status is :canceled
 }

@@ -48,11 +48,20 @@ pub fn save(edit state: State, edit tx: Tx, family: Text, finding: Finding?) {
   }
 }
 
-// Cancels a proposal that depended on a statement that has been deleted.
+// Cancels the proposals that depended on a statement that has been deleted.
 pub fn forget(edit state: State, edit tx: Tx, deleted: Statement) {
-  (id, proposal) = state.open_proposal(deleted.family) else return
-  if deleted.form is :base or deleted.position == proposal.position {
-    state.proposals.put(id, Proposal { ..proposal, status: :canceled })
-    request(edit tx, deleted.family)
+  is_base = deleted.form is :base
+  if state.open_proposal(deleted.family) is some((id, proposal))
+      and (is_base or deleted.position == proposal.position) {
+    cancel(edit state, edit tx, id, proposal)
   }
+
+  if is_base and state.open_proposal_into(deleted.family) is some((id, proposal)) {
+    cancel(edit state, edit tx, id, proposal)
+  }
+}
+
+fn cancel(edit state: State, edit tx: Tx, id: Str, proposal: Proposal) {
+  state.proposals.put(id, Proposal { ..proposal, status: :canceled })
+  request(edit tx, proposal.family)
 }

@@ -117,11 +117,17 @@ pub data Proposal {
   conversion: Conversion? = none,
 }
 
-pub data ProposalIndexes { open_for: store.Index<Text>, due: store.Due }
+pub data ProposalIndexes {
+  open_for: store.Index<Text>,
+  open_into: store.Index<Text>,
+  due: store.Due,
+}
 
 pub ProposalIndexes is store.Indexes<Text, Proposal> {
   fn add_keys(edit self, _id: Text, proposal: Proposal) {
-    if proposal.status.is_open { @open_for.add_unique(proposal.family) }
+    if not proposal.status.is_open { return }
+    @open_for.add_unique(proposal.family)
+    if proposal.conversion is some(conversion) { @open_into.add_unique(conversion.target) }
     if proposal.status is :converting { @due.add(proposal.conversion?.due) }
   }
 }
@@ -172,6 +178,11 @@ pub fn State.member_at(self, family: Str, position: Int) -> (Key, Statement)? {
 
 pub fn State.open_proposal(self, family: Str) -> (Text, Proposal)? {
   @proposals.find(it => it.open_for, family)
+}
+
+// Returns the proposal that founded this family, unless it has ended.
+pub fn State.open_proposal_into(self, family: Str) -> (Text, Proposal)? {
+  @proposals.find(it => it.open_into, family)
 }
 
 pub const database = saved_state.Database<State>.new()
