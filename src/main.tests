@@ -2,7 +2,10 @@
 import tasks
 import server/access_test { Customer }
 import server/request_search
-import server/scenarios { anonymous, becomes_true, kill, main_host, power_loss, start, wait }
+import server/scenarios {
+  TestClient, anonymous, becomes_true, kill, main_host, power_loss, read_file, start, wait,
+  write_file,
+}
 import ./samples
 import ./scenes { admin, customer, mailer, path, upload }
 
@@ -372,8 +375,9 @@ test "a revoked key stops working, and the statements stay" with scenarios {
 }
 
 // The next two tests find each route by themselves, starting from these requests.
-fn set_up_customer(name: Str) -> Customer {
-  person = customer(name)
+fn set_up_customer(name: Str) -> Customer { set_up(name, customer(name)) }
+
+fn set_up(name: Str, person: TestClient) -> Customer {
   sender = mailer().with_header("content-type", "text/plain")
   seed = name.bytes.sum(byte => Int(byte))
 
@@ -409,7 +413,23 @@ test "each route keeps customers apart" with scenarios {
   access_test.run(with_server, set_up_customer)
 }
 
+// The search replays its set-up's requests, and a second request for a key would end the first. So
+// the keys are issued beforehand, and handed over in files.
+fn with_keys(scene: fn()) {
+  with_server(() => {
+    for name in access_test.names {
+      write_file("{name}.key", admin().post("/customers/{name}/key", "").text_at("key"))
+    }
+
+    scene()
+  })
+}
+
+fn set_up_with_key(name: Str) -> Customer {
+  set_up(name, scenes.bearer(name, read_file("{name}.key") else panic("no key was issued")))
+}
+
 test "no sequence of requests breaks a rule" (seed: request_search.Seed) with scenarios {
   set_time_limit(5m)
-  request_search.run(with_server, seed, set_up_customer)
+  request_search.run(with_keys, seed, set_up_with_key)
 }
