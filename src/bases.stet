@@ -30,6 +30,7 @@ pub fn remove(edit state: State, family: Str) { _ = state.pages.remove_range(:un
 // Returns the base's bytes from `from` up to but not including `upto`.
 pub fn read(state: State, family: Str, from: Size, upto: Size) -> List<u8> {
   require from <= upto
+  claim result.size == upto - from
   claim every base: List<u8> {
     if holds(state, family, base) and upto <= base.size { result == base[from..upto] }
   }
@@ -37,6 +38,7 @@ pub fn read(state: State, family: Str, from: Size, upto: Size) -> List<u8> {
   var part = List<u8>()
   part.reserve(upto - from)
   for number in from / page_size..upto.ceil_div(page_size) {
+    invariant part.size == (number * page_size).clamp(from, upto) - from
     invariant every base: List<u8> {
       if holds(state, family, base) and upto <= base.size {
         part == base[from..(number * page_size).clamp(from, upto)]

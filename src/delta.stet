@@ -24,6 +24,21 @@ pub spec fn Delta.describes(self, file: [u8], base: [u8]) -> Bool {
   stay_inside(@steps, base) and expanded(@steps, base) == file
 }
 
+// How many bytes of the file these steps make.
+spec fn size_made(steps: [Step]) -> Int { steps.sum(step => step.fresh.size + step.size) }
+
+// Whether each of the file's bytes in `from..upto` that's copied comes from the base's
+// `start..end`.
+spec fn copy_within(steps: [Step], from: Int, upto: Int, start: Int, end: Int) -> Bool {
+  every done, step in steps {
+    at = size_made(steps[..done]) + step.fresh.size
+    (first, last) = (max(at, from), min(at + step.size, upto) - 1)
+    if first <= last {
+      start <= step.from + first - at and step.from + last - at < end
+    }
+  }
+}
+
 // Some of a base's bytes, which begin at its offset `start`.
 pub data Excerpt { start: Size, bytes: [u8] }
 
@@ -35,6 +50,7 @@ pub spec fn Excerpt.is_part_of(self, base: [u8]) -> Bool {
 // what `base_range` gives for them.
 pub fn Delta.rebuild(self, excerpt: Excerpt, from: Size, upto: Size) -> List<u8> {
   require from <= upto
+  proved require copy_within(@steps, from, upto, excerpt.start, excerpt.start + excerpt.bytes.size)
   claim every file: List<u8>, base: List<u8> {
     if @describes(file, base) and excerpt.is_part_of(base) and upto <= file.size {
       result == file[from..upto]
@@ -44,6 +60,7 @@ pub fn Delta.rebuild(self, excerpt: Excerpt, from: Size, upto: Size) -> List<u8>
   var part = List<u8>(), at = 0
   part.reserve(upto - from)
   for done, step in @steps {
+    invariant at == size_made(@steps[..done])
     invariant every base: List<u8> {
       if stay_inside(@steps, base) and excerpt.is_part_of(base) {
         at == expanded(@steps[..done], base).size
@@ -57,6 +74,9 @@ pub fn Delta.rebuild(self, excerpt: Excerpt, from: Size, upto: Size) -> List<u8>
 
     (low, high) = overlap(at, step.size, from, upto)
     offset = step.from - excerpt.start
+
+    // What `base_range` gives is enough, so this is never outside the excerpt.
+    prove if low < high { 0 <= offset + low and offset + high <= excerpt.bytes.size }
     if low < high { part.extend(excerpt.bytes[offset + low..offset + high]) }
     at += step.size
   }
@@ -67,13 +87,16 @@ pub fn Delta.rebuild(self, excerpt: Excerpt, from: Size, upto: Size) -> List<u8>
 // Returns the smallest range of the base that has all that this range of the file copies.
 pub fn Delta.base_range(self, from: Size, upto: Size) -> (Size, Size) {
   require from <= upto
-  claim result.0 <= result.1
+  claim result.0 <= result.1 and copy_within(@steps, from, upto, result.0, result.1)
   claim every base: List<u8> {
     if stay_inside(@steps, base) { result.1 <= base.size }
   }
 
   var needed: (Size, Size)? = none, at = 0
-  for step in @steps {
+  for done, step in @steps {
+    invariant at == size_made(@steps[..done])
+    invariant copy_within(@steps[..done], from, upto, needed?.0 else 0, needed?.1 else 0)
+
     at += step.fresh.size
     (low, high) = overlap(at, step.size, from, upto)
     at += step.size
