@@ -2,6 +2,7 @@
 import sha256
 import server/saved_state { Tx }
 import ./bases
+import ./books
 import ./delta { Base, Delta, Excerpt }
 import ./fingerprints
 import ./reviews
@@ -29,7 +30,8 @@ fn similar_families(state: State, sketch: [u64]) -> List<Text> {
 }
 
 // A file's differences from a family's base, and the bytes that they take.
-pub data Fit { family: Text, delta: Delta, size: FileSize }
+pub type Fit { pub readonly family: Text, pub readonly delta: Delta, pub readonly size: FileSize }
+  claim @delta.takes(@size)
 
 // Returns none unless the differences take fewer bytes than `limit`.
 pub fn fit_under(limit: FileSize, family: Str, base: Base, file: [u8]) -> Fit? {
@@ -88,6 +90,7 @@ pub fn add(
   planned: Plan,
 ) {
   require file.size == original.size
+  claim if books.are_right(old state) { books.are_right(state) }
 
   fit = if planned.is_current(state) { planned.fit } else { plan(state, file, planned.sketch).fit }
   if fit is some(found) {
@@ -98,6 +101,8 @@ pub fn add(
 }
 
 pub fn join(edit state: State, edit tx: Tx, key: Key, original: Original, fit: Fit) {
+  claim if books.are_right(old state) { books.are_right(state) }
+
   state.deltas.insert(key, fit.delta)
   enroll(edit state, key, original, fit.family, :delta(fit.size))
   if reviews.is_due(state.family(fit.family).next_position) { reviews.request(edit tx, fit.family) }
@@ -112,8 +117,11 @@ fn found_family(
   file: [u8],
   sketch: [u64],
 ) -> Text {
+  require file.size == original.size
+  claim if books.are_right(old state) { books.are_right(state) }
+
   id = tx.new_id()
-  state.put_family(id, Family { base_size: original.size })
+  state.add_family(id, Family { base_size: original.size })
   state.sketches.insert(id, copy sketch)
   bases.save(edit state, id, file)
   enroll(edit state, key, original, id, :base)
@@ -133,6 +141,8 @@ fn enroll(edit state: State, key: Key, original: Original, id: Str, form: Form) 
 
 // Takes a statement out of the archive. Its family's base is kept until the last member has left.
 pub fn leave(edit state: State, key: Key, statement: Statement) {
+  proved require state.statements.row(key) == statement
+  claim if books.are_right(old state) { books.are_right(state) }
   claim state.statements.row(key) is none
   claim state.statements.differs_only_at(old state.statements, key)
   claim state.deltas.differs_only_at(old state.deltas, key)
@@ -147,6 +157,7 @@ pub fn leave(edit state: State, key: Key, statement: Statement) {
   state.statements.remove(key)
   if statement.form is :base { state.sketches.remove(id) } else { state.deltas.remove(key) }
 
+  proof books.empty_family_has_no_bytes(state, id)
   var family = state.family(id)
   family.members -= 1
   family.original_bytes -= statement.original.size
@@ -155,10 +166,18 @@ pub fn leave(edit state: State, key: Key, statement: Statement) {
 
   state.remove_family(id)
   bases.remove(edit state, id)
+  prove if books.are_right(old state) { books.totals_are_right(state) }
+  prove if books.are_right(old state) { books.is_counted(state, id) }
+  prove if books.are_right(old state) {
+    every other: Text { books.is_counted(state, other) }
+  }
 }
 
 // Makes a member of one family the representative of a new one, and returns the new one's id.
 pub fn promote(edit state: State, edit tx: Tx, key: Key, statement: Statement) -> Text {
+  proved require state.statements.row(key) == statement
+  claim if books.are_right(old state) { books.are_right(state) }
+
   file = read(state, key, statement)
   leave(edit state, key, statement)
   found_family(edit state, edit tx, key, statement.original, file, fingerprints.of(file))

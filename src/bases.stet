@@ -16,8 +16,21 @@ spec fn has_page(state: State, family: Str, base: [u8], number: Int) -> Bool {
     and page == base[start..min(start + page_size, base.size)]
 }
 
+// Whether the family's pages are just those that a base of this size takes.
+pub spec fn is_paged(state: State, family: Str, size: Int) -> Bool {
+  every number: Int {
+    start = number * page_size
+    state.pages.row((family, number))?.size
+      == if 0 <= start < size { some(min(page_size, size - start)) } else { none }
+  }
+}
+
 pub fn save(edit state: State, family: Str, file: [u8]) {
   claim holds(state, family, file)
+  claim if is_paged(old state, family, 0) { is_paged(state, family, file.size) }
+  claim every other: Text, number: Int {
+    other == family or state.pages.row((other, number)) == (old state).pages.row((other, number))
+  }
 
   for number in 0..file.size.ceil_div(page_size) {
     start = number * page_size
@@ -25,7 +38,14 @@ pub fn save(edit state: State, family: Str, file: [u8]) {
   }
 }
 
-pub fn remove(edit state: State, family: Str) { _ = state.pages.remove_range(:under(family)) }
+pub fn remove(edit state: State, family: Str) {
+  claim is_paged(state, family, 0)
+  claim every other: Text, number: Int {
+    other == family or state.pages.row((other, number)) == (old state).pages.row((other, number))
+  }
+
+  _ = state.pages.remove_range(:under(family))
+}
 
 // Returns the base's bytes from `from` up to but not including `upto`.
 pub fn read(state: State, family: Str, from: Size, upto: Size) -> List<u8> {

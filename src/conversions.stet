@@ -6,6 +6,7 @@ import server/jobs
 import server/saved_state { Tx }
 import ./archive
 import ./bases
+import ./books
 import ./delta { Base }
 import ./reviews
 import ./state { Conversion, Key, Proposal, State, Statement, Status, database }
@@ -45,6 +46,8 @@ pub fn apply(edit state: State, edit tx: Tx, id: Str, command: Command) -> Propo
 }
 
 fn begin(edit state: State, edit tx: Tx, proposal: Proposal) -> Conversion {
+  claim if books.are_right(old state) { books.are_right(state) }
+
   (key, candidate) = state.member_at(proposal.family, proposal.position)
     else panic("deleting a candidate cancels its proposal")
 
@@ -85,6 +88,8 @@ pub fn step(edit state: State, edit tx: Tx, id: Str) {
 
 // Looks at the next few members, and returns whether any may be left.
 fn convert_some(edit state: State, edit tx: Tx, source: Str, edit conversion: Conversion) -> Bool {
+  claim if books.are_right(old state) { books.are_right(state) }
+
   base_file = bases.read_whole(state, conversion.target)
   base = Base(base_file)
   batch = state.members_from(source, conversion.next_position, steps.max_statements)
@@ -92,7 +97,9 @@ fn convert_some(edit state: State, edit tx: Tx, source: Str, edit conversion: Co
 
   var work = 0
   for (key, member) in batch {
-    move_if_smaller(edit state, edit tx, key, member, base, edit conversion)
+    invariant if books.are_right(old state) { books.are_right(state) }
+
+    move_if_smaller(edit state, edit tx, key, base, edit conversion)
     conversion.next_position = member.position + 1
     work += state.family(source).base_size + member.original.size
     if work >= steps.max_bytes { break }
@@ -103,8 +110,8 @@ fn convert_some(edit state: State, edit tx: Tx, source: Str, edit conversion: Co
   // If everyone else has left, the representative can follow, which frees the old base.
   conversion.next_position = conversion.end_position
   if state.family(source).members == 1 {
-    (key, member) = state.member_at(source, 0) else panic("deleting a base cancels its proposal")
-    move_if_smaller(edit state, edit tx, key, member, base, edit conversion)
+    (key, _) = state.member_at(source, 0) else panic("deleting a base cancels its proposal")
+    move_if_smaller(edit state, edit tx, key, base, edit conversion)
   }
 
   false
@@ -114,10 +121,12 @@ fn move_if_smaller(
   edit state: State,
   edit tx: Tx,
   key: Key,
-  member: Statement,
   base: Base,
   edit conversion: Conversion,
 ) {
+  claim if books.are_right(old state) { books.are_right(state) }
+
+  member = state.statement(key)
   file = archive.read(state, key, member)
   fit = archive.fit_under(member.stored_size(), conversion.target, base, file) else return
   archive.leave(edit state, key, member)

@@ -3,6 +3,7 @@
 import server/jobs
 import server/saved_state { Tx }
 import ./archive
+import ./books
 import ./fingerprints
 import ./reviews
 import ./state { Key, State, Statement, database }
@@ -13,6 +14,9 @@ import ./steps
 const successor_choices = 64
 
 pub fn delete(edit state: State, edit tx: Tx, key: Key, statement: Statement) {
+  proved require state.statements.row(key) == statement
+  claim if books.are_right(old state) { books.are_right(state) }
+
   // Deleting is how room is made. No test can see this, since on a full disk the store lets an
   // administrator's small changes through anyway.
   claim Tx.allow_when_full called
@@ -39,9 +43,14 @@ pub fn retire_families() {
 
 // Stores some of a retiring family's members again, as if they had just been uploaded.
 pub fn step(edit state: State, edit tx: Tx, id: Str) {
+  claim if books.are_right(old state) { books.are_right(state) }
+
   base_size = state.family(id).base_size
   var work = 0
-  for (key, statement) in state.members_from(id, 0, steps.max_statements) {
+  for (key, _) in state.members_from(id, 0, steps.max_statements) {
+    invariant if books.are_right(old state) { books.are_right(state) }
+
+    statement = state.statement(key)
     file = archive.read(state, key, statement)
     plan = archive.plan(state, file, fingerprints.of(file))
     work += base_size + file.size + plan.bytes_compared(state)

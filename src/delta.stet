@@ -9,6 +9,10 @@ pub data Delta is Bytes { steps: List<Step> }
 // Returns the number of bytes that it takes to save this.
 pub fn Delta.stored_size(self) -> Size { bytes.encode(self).size }
 
+pub spec fn Delta.takes(self, size: Int) -> Bool {
+  @stored_size() returns _ and @stored_size() == size
+}
+
 // What the steps mean, which is the file that they make of a base.
 pub spec fn expanded(steps: [Step], base: [u8]) -> [u8] {
   last = steps.last() else return []

@@ -3,6 +3,7 @@ import time
 import server/saved_state { Tx }
 import server/store { OnDisk, Table }
 import ./archive
+import ./books
 import ./delta { Delta }
 
 const name_bytes = ascii_set_where(c => c is 'a'..='z' | 'A'..='Z' | '0'..='9' | '-' | '_' | '.')
@@ -151,11 +152,21 @@ pub fn State.family(self, id: Str) -> Family {
   @families.get(id) else panic("a family is kept while anything refers to it")
 }
 
+// Returns a statement that an index has just listed.
+pub fn State.statement(self, key: Key) -> Statement {
+  @statements.get(key) else panic("a statement that's listed is there")
+}
+
 // Saves a family's row, and keeps the totals in step.
 pub fn State.put_family(edit self, id: Str, family: Family) {
   if @families.get(id) is some(earlier) { @totals.add(earlier, -1) }
   @totals.add(family, 1)
   @families.put(id, family)
+}
+
+pub fn State.add_family(edit self, id: Str, family: Family) {
+  @totals.add(family, 1)
+  @families.insert(id, family)
 }
 
 pub fn State.remove_family(edit self, id: Str) {
@@ -230,6 +241,10 @@ pub State is saved_state.Stored {
         == i128(totals.stored_bytes) - i128(before.totals.stored_bytes)
 
     tx.guard_rule("the archive's totals are those of its families", totals_add_up)
+
+    if not tx.skips_proof {
+      proved require if books.are_right(before) { books.are_right(after) }
+    }
   }
 }
 
