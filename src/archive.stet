@@ -3,6 +3,7 @@ import sha256
 import server/saved_state { Tx }
 import ./bases
 import ./books
+import ./contents
 import ./delta { Base, Delta, Excerpt }
 import ./fingerprints
 import ./reviews
@@ -33,6 +34,13 @@ fn similar_families(state: State, sketch: [u64]) -> List<Text> {
 pub type Fit { pub readonly family: Text, pub readonly delta: Delta, pub readonly size: FileSize }
   claim @delta.takes(@size)
 
+// Whether the differences describe this file, unless their family has gone.
+pub spec fn Fit.suits(self, state: State, file: [u8]) -> Bool {
+  any base: List<u8> {
+    bases.is_base(state, @family, base) and @delta.describes(file, base)
+  }
+}
+
 // Returns none unless the differences take fewer bytes than `limit`.
 pub fn fit_under(limit: FileSize, family: Str, base: Base, file: [u8]) -> Fit? {
   claim if result is some(fit) {
@@ -50,9 +58,12 @@ pub fn fit_under(limit: FileSize, family: Str, base: Base, file: [u8]) -> Fit? {
 // Returns the smallest differences from one of these families, if they're smaller than the file.
 fn best_fit(state: State, families: [Text], file: [u8]) -> Fit? {
   claim if result is some(fit) { fit.delta.stored_size() < file.size }
+  claim if books.are_right(state) and result is some(fit) { fit.suits(state, file) }
 
   var best: Fit? = none
   for family in families {
+    invariant if books.are_right(state) and best is some(fit) { fit.suits(state, file) }
+
     base = bases.read_whole(state, family)
     if fit_under(best?.size else file.size, family, Base(base), file) is some(fit) { best = fit }
   }
@@ -63,7 +74,13 @@ fn best_fit(state: State, families: [Text], file: [u8]) -> Fit? {
 // Where a file would go. With no fit, it would be the base of a new family.
 pub type Plan { sketch: List<u64>, candidates: List<Text>, fit: Fit? }
 
+pub spec fn Plan.suits(self, state: State, file: [u8]) -> Bool {
+  if @fit is some(fit) { fit.suits(state, file) }
+}
+
 pub fn plan(state: State, file: [u8], sketch: [u64]) -> Plan {
+  claim if books.are_right(state) { result.suits(state, file) }
+
   candidates = similar_families(state, sketch)
   Plan { sketch, candidates, fit: best_fit(state, candidates, file) }
 }
@@ -91,6 +108,11 @@ pub fn add(
 ) {
   require file.size == original.size
   claim if books.are_right(old state) { books.are_right(state) }
+  claim if books.are_right(old state) { contents.others_unharmed(old state, state, key) }
+  claim state.statements.row(key)?.original == original
+  claim if books.are_right(old state) and planned.suits(old state, file) {
+    contents.holds(state, key, file)
+  }
 
   fit = if planned.is_current(state) { planned.fit } else { plan(state, file, planned.sketch).fit }
   if fit is some(found) {
@@ -102,6 +124,17 @@ pub fn add(
 
 pub fn join(edit state: State, edit tx: Tx, key: Key, original: Original, fit: Fit) {
   claim if books.are_right(old state) { books.are_right(state) }
+  claim every family: Text, base: List<u8> {
+    if bases.is_base(old state, family, base) { bases.is_base(state, family, base) }
+  }
+
+  claim if books.are_right(old state) { contents.others_unharmed(old state, state, key) }
+  claim state.statements.row(key)?.original == original
+  claim every file: List<u8> {
+    if fit.suits(old state, file) and file.size == original.size {
+      contents.holds(state, key, file)
+    }
+  }
 
   state.deltas.insert(key, fit.delta)
   enroll(edit state, key, original, fit.family, :delta(fit.size))
@@ -119,6 +152,8 @@ fn found_family(
 ) -> Text {
   require file.size == original.size
   claim if books.are_right(old state) { books.are_right(state) }
+  claim if books.are_right(old state) { contents.others_unharmed(old state, state, key) }
+  claim state.statements.row(key)?.original == original and contents.holds(state, key, file)
 
   id = tx.new_id()
   state.add_family(id, Family { base_size: original.size })
@@ -143,6 +178,11 @@ fn enroll(edit state: State, key: Key, original: Original, id: Str, form: Form) 
 pub fn leave(edit state: State, key: Key, statement: Statement) {
   proved require state.statements.row(key) == statement
   claim if books.are_right(old state) { books.are_right(state) }
+  claim if books.are_right(old state) { contents.others_unharmed(old state, state, key) }
+  claim every family: Text, base: List<u8> {
+    if bases.is_base(old state, family, base) { bases.is_base(state, family, base) }
+  }
+
   claim state.statements.row(key) is none
   claim state.statements.differs_only_at(old state.statements, key)
   claim state.deltas.differs_only_at(old state.deltas, key)
@@ -177,6 +217,7 @@ pub fn leave(edit state: State, key: Key, statement: Statement) {
 pub fn promote(edit state: State, edit tx: Tx, key: Key, statement: Statement) -> Text {
   proved require state.statements.row(key) == statement
   claim if books.are_right(old state) { books.are_right(state) }
+  claim if books.are_right(old state) { contents.all_unharmed(old state, state) }
 
   file = read(state, key, statement)
   leave(edit state, key, statement)
@@ -184,6 +225,12 @@ pub fn promote(edit state: State, edit tx: Tx, key: Key, statement: Statement) -
 }
 
 pub fn read(state: State, key: Key, statement: Statement) -> List<u8> {
+  claim every file: List<u8> {
+    if state.statements.row(key) == statement and contents.holds(state, key, file) {
+      result == file
+    }
+  }
+
   read_if_intact(state, key, statement) else panic("a stored statement is damaged")
 }
 
@@ -191,16 +238,6 @@ pub fn read(state: State, key: Key, statement: Statement) -> List<u8> {
 pub fn read_if_intact(state: State, key: Key, statement: Statement) -> List<u8>? {
   file = read_range(state, key, statement, 0, statement.original.size)
   if sha256.sha256(file) == statement.original.sha256 { file } else { none }
-}
-
-// Whether these rows store `file`, with `base` as their family's base.
-spec fn stores(state: State, key: Key, statement: Statement, file: [u8], base: [u8]) -> Bool {
-  file.size == statement.original.size
-    and bases.holds(state, statement.family, base)
-    and match statement.form {
-      :base => file == base
-      :delta(_) => state.deltas.row(key) is some(delta) and delta.describes(file, base)
-    }
 }
 
 // Returns the statement's bytes from `from` up to but not including `upto`.
@@ -213,7 +250,7 @@ pub fn read_range(
 ) -> List<u8> {
   require from <= upto <= statement.original.size
   claim every file: List<u8>, base: List<u8> {
-    if stores(state, key, statement, file, base) { result == file[from..upto] }
+    if contents.stores(state, key, statement, file, base) { result == file[from..upto] }
   }
 
   // It takes one base, and no other statement.

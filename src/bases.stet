@@ -1,4 +1,5 @@
 // A family's base is stored whole, in pages, so that a range can be read without the rest.
+import ./books
 import ./state { State }
 
 // Saved bases depend on this, so it can't change.
@@ -7,6 +8,11 @@ const page_size = 32_768
 // Whether the family's pages are those of this base.
 pub spec fn holds(state: State, family: Str, base: [u8]) -> Bool {
   every number in 0..base.size.ceil_div(page_size) { has_page(state, family, base, number) }
+}
+
+// The same, unless the family has gone.
+pub spec fn is_base(state: State, family: Str, base: [u8]) -> Bool {
+  state.families.row(family) is none or holds(state, family, base)
 }
 
 spec fn has_page(state: State, family: Str, base: [u8], number: Int) -> Bool {
@@ -51,6 +57,7 @@ pub fn remove(edit state: State, family: Str) {
 pub fn read(state: State, family: Str, from: Size, upto: Size) -> List<u8> {
   require from <= upto
   claim result.size == upto - from
+  claim if from == 0 and is_paged(state, family, upto) { holds(state, family, result) }
   claim every base: List<u8> {
     if holds(state, family, base) and upto <= base.size { result == base[from..upto] }
   }
@@ -59,6 +66,7 @@ pub fn read(state: State, family: Str, from: Size, upto: Size) -> List<u8> {
   part.reserve(upto - from)
   for number in from / page_size..upto.ceil_div(page_size) {
     invariant part.size == (number * page_size).clamp(from, upto) - from
+    invariant if from == 0 and is_paged(state, family, upto) { holds(state, family, part) }
     invariant every base: List<u8> {
       if holds(state, family, base) and upto <= base.size {
         part == base[from..(number * page_size).clamp(from, upto)]
@@ -74,5 +82,7 @@ pub fn read(state: State, family: Str, from: Size, upto: Size) -> List<u8> {
 }
 
 pub fn read_whole(state: State, family: Str) -> List<u8> {
+  claim if books.are_right(state) { holds(state, family, result) }
+
   read(state, family, 0, state.family(family).base_size)
 }

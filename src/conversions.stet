@@ -7,6 +7,7 @@ import server/saved_state { Tx }
 import ./archive
 import ./bases
 import ./books
+import ./contents
 import ./delta { Base }
 import ./reviews
 import ./state { Conversion, Key, Proposal, State, Statement, Status, database }
@@ -31,6 +32,8 @@ claim every status: Status, command: Command {
 }
 
 pub fn apply(edit state: State, edit tx: Tx, id: Str, command: Command) -> Proposal {
+  claim if books.are_right(old state) { contents.all_unharmed(old state, state) }
+
   proposal = error.found(state.proposals.get(id))
   status = status_after(proposal.status, command)
     else fail error.conflict("The proposal's status doesn't allow that.", code: "wrong_status")
@@ -47,6 +50,7 @@ pub fn apply(edit state: State, edit tx: Tx, id: Str, command: Command) -> Propo
 
 fn begin(edit state: State, edit tx: Tx, proposal: Proposal) -> Conversion {
   claim if books.are_right(old state) { books.are_right(state) }
+  claim if books.are_right(old state) { contents.all_unharmed(old state, state) }
 
   (key, candidate) = state.member_at(proposal.family, proposal.position)
     else panic("deleting a candidate cancels its proposal")
@@ -66,6 +70,8 @@ pub fn run() {
 }
 
 pub fn step(edit state: State, edit tx: Tx, id: Str) {
+  claim if books.are_right(old state) { contents.all_unharmed(old state, state) }
+
   proposal = state.proposals.get(id) else panic("a row that's due is there")
   var conversion = proposal.conversion else panic("a proposal that's due has been accepted")
   stored_before = state.totals.stored_bytes
@@ -89,6 +95,7 @@ pub fn step(edit state: State, edit tx: Tx, id: Str) {
 // Looks at the next few members, and returns whether any may be left.
 fn convert_some(edit state: State, edit tx: Tx, source: Str, edit conversion: Conversion) -> Bool {
   claim if books.are_right(old state) { books.are_right(state) }
+  claim if books.are_right(old state) { contents.all_unharmed(old state, state) }
 
   base_file = bases.read_whole(state, conversion.target)
   base = Base(base_file)
@@ -98,6 +105,8 @@ fn convert_some(edit state: State, edit tx: Tx, source: Str, edit conversion: Co
   var work = 0
   for (key, member) in batch {
     invariant if books.are_right(old state) { books.are_right(state) }
+    invariant if books.are_right(old state) { contents.all_unharmed(old state, state) }
+    invariant if books.are_right(old state) { bases.is_base(state, conversion.target, base_file) }
 
     move_if_smaller(edit state, edit tx, key, base, edit conversion)
     conversion.next_position = member.position + 1
@@ -125,6 +134,10 @@ fn move_if_smaller(
   edit conversion: Conversion,
 ) {
   claim if books.are_right(old state) { books.are_right(state) }
+  claim conversion.target == old conversion.target
+  claim if books.are_right(old state) and bases.is_base(old state, conversion.target, base.bytes) {
+    contents.all_unharmed(old state, state) and bases.is_base(state, conversion.target, base.bytes)
+  }
 
   member = state.statement(key)
   file = archive.read(state, key, member)

@@ -4,6 +4,7 @@ import server/jobs
 import server/saved_state { Tx }
 import ./archive
 import ./books
+import ./contents
 import ./fingerprints
 import ./reviews
 import ./state { Key, State, Statement, database }
@@ -16,6 +17,8 @@ const successor_choices = 64
 pub fn delete(edit state: State, edit tx: Tx, key: Key, statement: Statement) {
   proved require state.statements.row(key) == statement
   claim if books.are_right(old state) { books.are_right(state) }
+  claim if books.are_right(old state) { contents.others_unharmed(old state, state, key) }
+  claim if books.are_right(old state) { state.statements.row(key) is none }
 
   // Deleting is how room is made. No test can see this, since on a full disk the store lets an
   // administrator's small changes through anyway.
@@ -44,11 +47,13 @@ pub fn retire_families() {
 // Stores some of a retiring family's members again, as if they had just been uploaded.
 pub fn step(edit state: State, edit tx: Tx, id: Str) {
   claim if books.are_right(old state) { books.are_right(state) }
+  claim if books.are_right(old state) { contents.all_unharmed(old state, state) }
 
   base_size = state.family(id).base_size
   var work = 0
   for (key, _) in state.members_from(id, 0, steps.max_statements) {
     invariant if books.are_right(old state) { books.are_right(state) }
+    invariant if books.are_right(old state) { contents.all_unharmed(old state, state) }
 
     statement = state.statement(key)
     file = archive.read(state, key, statement)
@@ -59,7 +64,10 @@ pub fn step(edit state: State, edit tx: Tx, id: Str) {
     if work >= steps.max_bytes { break }
   }
 
+  spec moved = state
   _ = state.families.update(id, family => {
     family.retiring_at = family.retiring_at.map(time => steps.next_time(time, tx.now))
   })
+
+  prove contents.all_unharmed(moved, state)
 }

@@ -4,6 +4,7 @@ import server/saved_state { Tx }
 import server/store { OnDisk, Table }
 import ./archive
 import ./books
+import ./contents
 import ./delta { Delta }
 
 const name_bytes = ascii_set_where(c => c is 'a'..='z' | 'A'..='Z' | '0'..='9' | '-' | '_' | '.')
@@ -244,6 +245,13 @@ pub State is saved_state.Stored {
 
     if not tx.skips_proof {
       proved require if books.are_right(before) { books.are_right(after) }
+      proved require if books.are_right(before) {
+        every key: Key {
+          before.statements.row(key) is none
+            or after.statements.row(key) is none
+            or contents.is_unharmed(before, after, key)
+        }
+      }
     }
   }
 }
