@@ -4,6 +4,7 @@ import settings
 import server/auth
 import server/config
 import server/http
+import server/saved_state { Tx }
 import server/store
 import server/verbs
 import ./state { database }
@@ -44,6 +45,9 @@ pub fn sign_in(request: http.SignInRequest, staff: StaffTokens) -> auth.SignIn<T
     :found("customer:{customer}", customer_role)
   })
 }
+
+// Background work has no role, so it can't delete.
+pub fn may_delete(tx: Tx) -> Bool { tx.role == admin_role }
 
 // Only the customer may download a statement. Anyone else gets 404, as if it didn't exist.
 pub fn require_owner(caller: http.SignedIn<Text>, customer: Str) {

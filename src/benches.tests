@@ -3,6 +3,7 @@ import bytes
 import sha256
 import time { Date }
 import server/saved_state { Tx }
+import ./access
 import ./archive
 import ./conversions
 import ./deletion
@@ -15,9 +16,11 @@ import ./state { Key, Original, State, Statement, Totals }
 // `files` is the plain version of the archive, which keeps every file whole.
 pub data Bench { state: State, tx: Tx, files: Map<Int, List<u8>> }
 
-pub fn Bench.new() -> Bench {
-  Bench { state: State {}, tx: saved_state.fake_tx("", Moment.epoch()), files: Map() }
+pub fn admin_tx() -> Tx {
+  saved_state.fake_tx("admin:root", Moment.epoch(), access.admin_role)
 }
+
+pub fn Bench.new() -> Bench { Bench { state: State {}, tx: admin_tx(), files: Map() } }
 
 // Returns an archive whose first statements are in one layout, and the rest in another.
 pub fn drifted(in_old_layout: Int, in_new_layout: Int) -> Bench {

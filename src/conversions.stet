@@ -32,6 +32,11 @@ claim every status: Status, command: Command {
 }
 
 pub fn apply(edit state: State, edit tx: Tx, id: Str, command: Command) -> Proposal {
+  // Pausing and resuming keep a conversion's place.
+  claim if succeeds and (old state).proposals.row(id)?.conversion is some(conversion) {
+    state.proposals.row(id)?.conversion == conversion
+  }
+
   claim if books.are_right(old state) { contents.all_unharmed(old state, state) }
 
   proposal = error.found(state.proposals.get(id))

@@ -27,7 +27,7 @@ test "deleting its candidate or its family's base cancels a proposal, and blocks
 
 // Returns whether `action` asks for a review of the family.
 fn Bench.asks_for_review(edit self, family: Str, action: fn(edit Bench)) -> Bool {
-  @tx = saved_state.fake_tx("", Moment.epoch())
+  @tx = benches.admin_tx()
   action(edit self)
   Reviews {}.count_for(@tx, family) > 0
 }

@@ -2,6 +2,7 @@
 import time
 import server/saved_state { Tx }
 import server/store { OnDisk, Table }
+import ./access
 import ./archive
 import ./books
 import ./contents
@@ -213,6 +214,11 @@ pub State is saved_state.Stored {
 
     tx.guard_rule("a statement is never replaced by another", originals_fixed)
 
+    none_lost = access.may_delete(tx)
+      or statements.all_changes(before.statements, (_, _, now) => now is not none)
+
+    tx.guard_rule("only an administrator's change removes a statement", none_lost)
+
     reads_back = statements.all_changes(before.statements, (key, _, _) => after.is_sound(key))
       and deltas.all_changes(before.deltas, (key, _, _) => after.is_sound(key))
 
@@ -245,6 +251,7 @@ pub State is saved_state.Stored {
 
     if not tx.skips_proof {
       proved require if books.are_right(before) { books.are_right(after) }
+      proved require if books.are_right(before) { none_lost }
       proved require if books.are_right(before) {
         every key: Key {
           before.statements.row(key) is none

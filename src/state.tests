@@ -4,13 +4,14 @@ import ./benches { Bench, key }
 import ./samples
 
 // Starts from a family of three, whose base is statement 0. Returns the rule that the edit breaks.
-fn broken_by(make_edit: fn(edit State, Str)) -> Text {
+fn broken_by(role: Int = access.admin_role, make_edit: fn(edit State, Str)) -> Text {
   var bench = Bench()
   for i in 0..3 { bench.add(i, samples.statement(1, i)) }
   var after = copy bench.state
   make_edit(edit after, bench.statement(0).family)
-  saved_state.run_rules(bench.state, after, edit bench.tx)
-  if bench.tx.broken_rule is some(broken) { "{broken.text()}" } else { "nothing" }
+  var tx = saved_state.fake_tx("", Moment.epoch(), role)
+  saved_state.run_rules(bench.state, after, edit tx)
+  if tx.broken_rule is some(broken) { "{broken.text()}" } else { "nothing" }
 }
 
 test "a statement is never replaced by another" {
@@ -18,6 +19,12 @@ test "a statement is never replaced by another" {
   expect broken_by((state, _) => {
     _ = state.statements.update(key(1), row => row.original.sha256[0] ^= 1)
   }).contains("never replaced")
+}
+
+test "only an administrator's change removes a statement" {
+  role = each(0, access.mailer_role, access.admin_role)
+  broken = broken_by(role, (state, _) => archive.leave(edit state, key(1), state.statement(key(1))))
+  expect if role == access.admin_role { broken == "nothing" } else { broken.contains("removes") }
 }
 
 test "whatever is saved reads back as it was uploaded" {

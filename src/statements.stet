@@ -159,6 +159,7 @@ fn version_of(original: Original) -> http.Version {
 
 fn delete(admin: Admin, request: Request, customer: Name, date: Date, name: Name) -> Response {
   database.write(request, admin, (state, tx) => {
+    if not access.may_delete(tx) { panic("only administrators reach this route") }
     key: Key = (customer, date, name)
     deletion.delete(edit state, edit tx, key, error.found(state.statements.get(key)))
     http.empty(204)
