@@ -13,6 +13,7 @@ import ./conversions
 import ./customer_keys
 import ./deletion
 import ./families
+import ./privacy
 import ./proposals
 import ./reviews
 import ./state { database }

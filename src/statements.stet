@@ -8,10 +8,11 @@ import server/http { Request, Response, SignedIn }
 import server/verbs { Verbs }
 import ./access { Admin, Uploader }
 import ./archive
+import ./contents
 import ./deletion
 import ./fingerprints
 import ./listing { Listing, Paging }
-import ./state { FileSize, Key, Name, Original, database, max_statement_size }
+import ./state { FileSize, Key, Name, Original, State, database, max_statement_size }
 
 pub fn add_routes(edit router: http.Router<Text>) {
   router.read("GET /customers/:customer/statements", list)
@@ -60,6 +61,10 @@ fn upload(
   headers: UploadHeaders,
   body: http.Body,
 ) -> Response {
+  claim before archive.add(_, _, added, _, saved, _) {
+    added == (customer, date, name) and saved == body.bytes
+  }
+
   key: Key = (customer, date, name)
   file = body.bytes
   size = FileSize.of(file.size) else panic("the route limits the body's size")
@@ -96,13 +101,31 @@ fn list(
     caller.id == "customer:{customer}" or caller.role == access.admin_role
   }
 
+  claim before page_of(_, listed, _, _) { listed == customer }
+
   access.require_owner_or_admin(caller, customer)
-  database.read(request, state => {
-    var rows = state.statements.all().under(customer)
-    if dates.from is some(first) { rows = rows.from((customer, first)) }
-    if dates.through is some(last) { rows = rows.through((customer, last)) }
-    Listing.of(rows.page(paging.cursor, paging.limit, (key, row) => view(key, row.original)))
-  })
+  database.read(request, state => page_of(state, customer, dates, paging))
+}
+
+fn page_of(
+  state: State,
+  customer: Str,
+  dates: DateRange,
+  paging: Paging,
+) -> Listing<StatementView> {
+  // Whatever the cursor and the dates are, each item is one of this customer's.
+  claim every item in result.items {
+    any key: Key {
+      key.0 == customer
+        and state.statements.row(key) is some(row)
+        and item == view(key, row.original)
+    }
+  }
+
+  var rows = state.statements.all().under(customer)
+  if dates.from is some(first) { rows = rows.from((customer, first)) }
+  if dates.through is some(last) { rows = rows.through((customer, last)) }
+  Listing.of(rows.page(paging.cursor, paging.limit, (key, row) => view(key, row.original)))
 }
 
 fn download(
@@ -114,26 +137,17 @@ fn download(
   name: Name,
 ) {
   claim if succeeds { caller.id == "customer:{customer}" }
-  claim before archive.read_range(_, key, _, _, _) { caller.id == "customer:{key.0}" }
+  claim before archive.read_range(_, source, _, _, _) { caller.id == "customer:{source.0}" }
+  claim before fetch(_, _, fetched) {
+    fetched == (customer, date, name) and caller.id == "customer:{customer}"
+  }
 
   access.require_owner(caller, customer)
 
   // One read sees one version of the store, so nothing can move the statement meanwhile.
-  (original, wanted, content) = database.read(request, state => {
-    key: Key = (customer, date, name)
-    statement = error.found(state.statements.get(key))
-    size = statement.original.size
-    wanted = request.check_preconditions(version_of(statement.original))
-    content = match wanted {
-      :full => archive.read(state, key, statement)
-      :partial(from, upto) => archive.read_range(state, key, statement, from, upto)
-      :not_modified => List<u8>()
-      :precondition_failed => fail error.new(412, code: "precondition_failed")
-      :unsatisfiable => fail http.range_error(size)
-    }
-
-    (statement.original, wanted, content)
-  })
+  key: Key = (customer, date, name)
+  Fetched { original, wanted, content } =
+    database.read(request, state => fetch(state, request, key))
 
   version = version_of(original)
   if wanted is :not_modified { return out.send(wanted.empty_response(version)) }
@@ -153,11 +167,40 @@ fn download(
   })
 }
 
+// All that a download learns from the store.
+pub data Fetched { original: Original, wanted: http.ConditionalResult, content: List<u8> }
+
+pub fn fetch(state: State, request: Request, key: Key) -> Fetched {
+  claim every file: List<u8> {
+    if succeeds and contents.holds(state, key, file) {
+      match result.wanted {
+        :full => result.content == file
+        :partial(from, upto) => upto <= file.size and result.content == file[from..upto]
+        else => result.content.is_empty()
+      }
+    }
+  }
+
+  statement = error.found(state.statements.get(key))
+  wanted = request.check_preconditions(version_of(statement.original))
+  content = match wanted {
+    :full => archive.read(state, key, statement)
+    :partial(from, upto) => archive.read_range(state, key, statement, from, upto)
+    :not_modified => List<u8>()
+    :precondition_failed => fail error.new(412, code: "precondition_failed")
+    :unsatisfiable => fail http.range_error(statement.original.size)
+  }
+
+  Fetched { original: statement.original, wanted, content }
+}
+
 fn version_of(original: Original) -> http.Version {
   http.Version { tag: codec.hex(original.sha256), size: original.size }
 }
 
 fn delete(admin: Admin, request: Request, customer: Name, date: Date, name: Name) -> Response {
+  claim before deletion.delete(_, _, deleted, _) { deleted == (customer, date, name) }
+
   database.write(request, admin, (state, tx) => {
     if not access.may_delete(tx) { panic("only administrators reach this route") }
     key: Key = (customer, date, name)
