@@ -86,7 +86,7 @@ test "a paused conversion stays paused after a restart, and resumes from its pla
     expect admin().post("{proposal}/accept", "").status() == 200
     expect becomes_true(1m, () => percent_done(proposal) > 25)
     paused = admin().post("{proposal}/pause", "")
-    expect paused.text_at("status") == "paused" and percent_done(proposal) < 100
+    expect paused.text_at("status") == "paused" and 25 < percent_done(proposal) < 100
 
     restart(stop)
     wait(1h)
