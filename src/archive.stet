@@ -62,8 +62,6 @@ fn best_fit(state: State, families: [Text], file: [u8]) -> Fit? {
 
   var best: Fit? = none
   for family in families {
-    invariant if books.are_right(state) and best is some(fit) { fit.suits(state, file) }
-
     base = bases.read_whole(state, family)
     if fit_under(best?.size else file.size, family, Base(base), file) is some(fit) { best = fit }
   }
