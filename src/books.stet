@@ -1,7 +1,7 @@
 // What it means for the archive's books to be right: every count and size is that of what's stored,
 // and nothing is stored that isn't counted. `State.rules` proves that each change keeps them so.
 import ./bases
-import ./state { Key, State }
+import ./state { Key, State, Statement }
 
 pub spec fn are_right(state: State) -> Bool {
   totals_are_right(state)
@@ -30,11 +30,16 @@ pub spec fn totals_are_right(state: State) -> Bool {
       == state.families.sum(family => family.base_size + family.delta_bytes)
 }
 
+// This doesn't call `Statement.delta_size`, or a slip there would change the rule with the code.
+spec fn delta_bytes(row: Statement) -> Int {
+  if row.form is :delta(size) { size } else { 0 }
+}
+
 // A family exists just while it has members, and its totals are the sums of theirs.
 pub spec fn is_counted(state: State, id: Str) -> Bool {
   members = state.statements.sum(row => if row.family == id { 1 } else { 0 })
   originals = state.statements.sum(row => if row.family == id { row.original.size } else { 0 })
-  deltas = state.statements.sum(row => if row.family == id { row.delta_size() } else { 0 })
+  deltas = state.statements.sum(row => if row.family == id { delta_bytes(row) } else { 0 })
   match state.families.row(id) {
     none => members == 0 and originals == 0 and deltas == 0
     some(family) => members > 0
@@ -47,7 +52,7 @@ pub spec fn is_counted(state: State, id: Str) -> Bool {
 pub proof fn empty_family_has_no_bytes(state: State, id: Str) {
   claim if state.statements.sum(row => if row.family == id { 1 } else { 0 }) == 0 {
     state.statements.sum(row => if row.family == id { row.original.size } else { 0 }) == 0
-      and state.statements.sum(row => if row.family == id { row.delta_size() } else { 0 }) == 0
+      and state.statements.sum(row => if row.family == id { delta_bytes(row) } else { 0 }) == 0
   }
 }
 

@@ -249,6 +249,8 @@ pub State is saved_state.Stored {
 
     tx.guard_rule("the archive's totals are those of its families", totals_add_up)
 
+    // These are proved for every route and job, including any that's added later. The guards above
+    // stay, since an upload's plan is made before its change, and no proof spans the two.
     if not tx.skips_proof {
       proved require if books.are_right(before) { books.are_right(after) }
       proved require if books.are_right(before) { none_lost }

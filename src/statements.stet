@@ -8,6 +8,7 @@ import server/http { Request, Response, SignedIn }
 import server/verbs { Verbs }
 import ./access { Admin, Uploader }
 import ./archive
+import ./bases
 import ./contents
 import ./deletion
 import ./fingerprints
@@ -61,6 +62,7 @@ fn upload(
   headers: UploadHeaders,
   body: http.Body,
 ) -> Response {
+  claim before archive.plan(_, compared, _) { compared == body.bytes }
   claim before archive.add(_, _, added, _, saved, _) {
     added == (customer, date, name) and saved == body.bytes
   }
@@ -180,6 +182,8 @@ pub fn fetch(state: State, request: Request, key: Key) -> Fetched {
       }
     }
   }
+
+  claim bases.read.calls.size <= 1
 
   statement = error.found(state.statements.get(key))
   wanted = request.check_preconditions(version_of(statement.original))
