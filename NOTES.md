@@ -19,6 +19,7 @@
 5. A conversion that's interrupted loses nothing, and goes on from where it stopped.
 6. No other customer can see my statements.
 7. The savings that administrators see add up to what's stored.
+8. My statement stays until an administrator deletes it, and every later build can read it.
 
 ## Other rules
 - A customer's id and a file's name have 1 to 128 letters, digits, dots, hyphens or underscores. A
@@ -40,8 +41,9 @@
   and is estimated to save more than it costs. The estimate comes from a few dozen statements, so
   it's rough.
 - A family has one open proposal. Later reviews update it until it's accepted.
-- Deleting a proposal's candidate, or either of its bases, cancels it. A canceled conversion keeps
-  what it has moved.
+- Deleting a proposal's candidate, or either of its bases, cancels it, even if it's paused. A
+  canceled conversion keeps what it has moved.
+- If a conversion's new base has itself moved to a later one, its next step cancels it.
 - When a base is deleted, one of its family's latest members founds a new family, and the rest are
   stored again. Until they all have been, the old family is listed with no representative.
 - On a full disk, uploads get 507, and downloads and deletions go on. But deleting a base of over

@@ -45,27 +45,51 @@ A list takes `limit` and `cursor`, and returns `items` and `next`, which is the 
 
 ## How sure it is
 
-**Proved,** for calls that return, and trusting the store's library:
-- The differences that are worked out for a file describe exactly that file.
+**Proved for every route and job,** including any that's added later:
+- The books are right. The counts and sizes that are saved for each family and for the archive add
+  up to the bases and differences that are stored, and none of those goes uncounted.
+- A family keeps all of its base's pages while it has members, and they go with the last one.
+- A statement that's there before and after a change still has the same bytes.
+- Only an administrator's change removes a statement.
+
+**Proved of single operations:**
+- A deletion removes its statement, and leaves every other with the same bytes, even if it was their
+  base. Accepting a proposal, and each step of a conversion or of freeing a base, loses nothing.
+- The differences that are worked out for a file describe exactly that file, and the search for a
+  base offers only those that are smaller than it.
+- An upload's rows describe the bytes that were sent, provided that the base it was compared with
+  hasn't changed since.
 - If a statement's rows describe a file, reading any range gives exactly that range of it, and
-  takes one base. That reading never panics is only tested.
-- The search for a base offers only differences that are smaller than the file.
-- Taking a statement out changes no other statement's rows. It changes no base either, unless its
-  family counts it as the last member.
+  takes one base. The part of the base that's read has all that the range copies.
+- Pausing and resuming keep a conversion's place, and no command restarts a proposal that has ended.
 - A download succeeds only for the customer in its path, and a list only for that customer or an
-  administrator. Sign-in, and finding that customer's rows, are only tested.
-- No command restarts a proposal that has ended.
+  administrator.
+- What a download reads from the store, or its refusal, depends on that one upload, and not on any
+  other statement or on how it's stored. Each item of a list is one of that customer's.
+
+**Where the proofs stop.** They cover calls that return, so they don't say that a request succeeds,
+or that nothing panics. They trust the store's library. They start from right books (src/books.stet),
+which a new archive is proved to have, and nothing audits a data folder as a whole. An upload is
+compared with its base before its change begins, and no proof spans the two, so the first two checks
+below cover that. Nothing is claimed about how long a reply takes.
 
 **Checked on every change,** which saves nothing if a check fails:
 - Each statement that's saved or moved rebuilds to its upload's SHA-256. A whole download is
   checked against that too.
-- Saved differences are smaller than their file.
 - A base doesn't change or go while its family has members.
-- The counts and sizes that administrators see add up.
+- Saved differences are smaller than their file.
+- A statement isn't replaced, only an administrator removes one, and the totals move with the rows.
 
-**Only tested:** finding similar files, the quality of proposals, and that conversions and deletions
-finish. The tests compare generated histories with a plain archive, and simulate crashes, power
-failures, disk faults and races. test/largest.stet runs the built server on 8 MiB files, and
+**Only tested:**
+- Sign-in, each route's role, and turning what's read into a reply, such as a download's headers or
+  the administrators' reports.
+- That a list is complete, and that its cursor and the other routes say nothing of other customers.
+- Finding similar files, when reviews happen, and the quality of proposals.
+- That conversions and deletions finish, and go on from their place after a restart.
+- That this build reads the data that the first one saved (test/support/old_data).
+
+The tests compare generated histories with a plain archive, and simulate crashes, power failures,
+full and failing disks, and races. test/largest.stet runs the built server on 8 MiB files, and
 slow/million.stet on a million statements.
 
 In that run, on four cores, 20.2 GB of statements came to 239 MB of bases and differences, in a
