@@ -1,4 +1,4 @@
-// The statements in old_data/, which save_old_data.stet uploaded and src/old_data.tests reads back.
+// The statements in old_data/, which scripts/save_old_data.stet uploaded for src/old_data.tests.
 // They can't change, since that folder is never saved again.
 import random
 

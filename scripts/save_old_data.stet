@@ -1,9 +1,9 @@
-// Made old_data/, with the first build that landed. Leave that as it is. To cover a later build's
-// format too, run this again, and keep data/ as a second folder, without its two `room` files.
-// It prints Ann's key, which the test needs.
+// Made test/support/old_data, with the first build that landed. Leave that as it is. To cover a
+// later build's format too, run this as the scripts in test/ are run, and keep data/ as a second
+// folder, without its two `room` files. It prints Ann's key, which the test needs.
 import exec
-import ./old_files
-import ./server { admin, check, mailer, path, put, read, wait_until }
+import /test/support/old_files
+import /test/support/server { admin, check, mailer, path, put, read, wait_until }
 
 fn main() {
   running = server.start()
