@@ -94,3 +94,4 @@ slow/million.stet on a million statements.
 
 In that run, on four cores, 20.2 GB of statements came to 239 MB of bases and differences, in a
 data folder of about 650 MB. The server took 2,300 uploads a second, in about 110 MB of memory.
+Later runs took 1,700 to 5,900 a second, so the speed varies a good deal from run to run.
