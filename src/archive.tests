@@ -23,6 +23,25 @@ test "a file joins the family that suits it best" {
   bench.expect_intact()
 }
 
+test "each of a dozen products that share their small print keeps to its own family" {
+  var bench = Bench()
+  for product in 0..12 {
+    for i in 10 * product..10 * product + 6 { bench.add(i, product_statement(product, i)) }
+    if bench.review(10 * product) is some(proposal) { bench.command(proposal, :accept) }
+    bench.settle()
+  }
+
+  expect bench.state.families.size() == 12
+  for product in 0..12 {
+    bench.add(200 + product, product_statement(product, 200))
+    expect bench.statement(200 + product).family == bench.statement(10 * product).family
+  }
+}
+
+fn product_statement(product: Int, person: Int) -> List<u8> {
+  concat([samples.noise(0, 3_000), samples.noise(product + 1, 1_000), "{person}"])
+}
+
 test "differences are used only when they're smaller than the file" {
   file = samples.statement(1, 1)
   base = samples.statement(1, 0)
