@@ -42,6 +42,46 @@ fn product_statement(product: Int, person: Int) -> List<u8> {
   concat([samples.noise(0, 3_000), samples.noise(product + 1, 1_000), "{person}"])
 }
 
+// A layout has some of the bank's passages of small print, and then some text of its own.
+type OwnSize = Int where 50 <= it <= 1_000
+data Design { passages: [Bool; 4], own_size: OwnSize }
+
+fn Design.file(self, number: Int) -> List<u8> {
+  var file = samples.noise(0, 1_000)
+  for i, is_used in @passages {
+    if is_used { file.extend(samples.noise(i + 1, 500)) }
+  }
+
+  concat([file, samples.noise(number + 10, @own_size)])
+}
+
+// A base that has no fingerprint of its own can't be told from the others, so it may be missed.
+test "a file finds its own layout's base, whatever other bases there are" (designs: List<Design>) {
+  set_time_limit(2m)
+  var bench = Bench()
+  bases = List.filled_by(designs.size, i => designs[i].file(i))
+  sketches = bases.map(base => fingerprints.of(base))
+  for i, base in bases {
+    key = benches.key(i)
+    _ = found_family(
+      edit bench.state,
+      edit bench.tx,
+      key,
+      benches.original(base),
+      base,
+      sketches[i],
+    )
+  }
+
+  for i, base in bases {
+    file = concat([base, "Ann"])
+    has_its_own = fingerprints.of(file).any(it => sketches.count(sketch => sketch.has(it)) == 1)
+    if has_its_own {
+      expect bench.plan(file).fit?.family == bench.statement(i).family
+    }
+  }
+}
+
 test "differences are used only when they're smaller than the file" {
   file = samples.statement(1, 1)
   base = samples.statement(1, 0)

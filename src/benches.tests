@@ -36,6 +36,15 @@ pub fn key(number: Int) -> Key {
   ("{number}", Date { year: 2027, month: 1, day: 31 }, "a.txt")
 }
 
+pub fn original(file: [u8]) -> Original {
+  Original {
+    size: file.size,
+    sha256: sha256.sha256(file),
+    media_type: "text/plain",
+    uploaded_at: Moment.epoch(),
+  }
+}
+
 pub fn Bench.statement(self, number: Int) -> Statement {
   @state.statements.get(key(number)) else panic("there's no statement {number}")
 }
@@ -55,14 +64,8 @@ pub fn Bench.plan(self, file: [u8]) -> archive.Plan {
 pub fn Bench.add(edit self, number: Int, file: [u8]) { @add_as_planned(number, file, @plan(file)) }
 
 pub fn Bench.add_as_planned(edit self, number: Int, file: [u8], plan: archive.Plan) {
-  original = Original {
-    size: file.size,
-    sha256: sha256.sha256(file),
-    media_type: "text/plain",
-    uploaded_at: Moment.epoch(),
-  }
-
-  @change((state, tx) => archive.add(edit state, edit tx, key(number), original, file, plan))
+  uploaded = original(file)
+  @change((state, tx) => archive.add(edit state, edit tx, key(number), uploaded, file, plan))
   @files[number] = copy file
 }
 
