@@ -31,7 +31,8 @@
 - A download has the upload's Content-Type, except that HTML and scripts are sent as plain text.
 - A request for several byte ranges gets the whole file.
 - A file joins a family whenever that's smaller than storing it whole, however slightly. It's
-  compared with the three bases that share the most fingerprints with it.
+  compared with the three bases that share the most fingerprints with it, and the newer wins a tie.
+  A base is overlooked if each fingerprint that it shares belongs to eight newer ones too.
 - A file of under 32 bytes has no fingerprints, and is stored whole. Files are compared as they're
   sent, so compressed or encrypted ones save little.
 - A family is one base and the statements that use it. So an accepted proposal founds a new family,

@@ -9,7 +9,8 @@ import ./fingerprints
 import ./reviews
 import ./state { Family, FileSize, Form, Key, Original, State, Statement }
 
-// A fingerprint of common small print may belong to any number of bases, so only the newest count.
+// A fingerprint of common small print may belong to any number of bases, so it only leads to the
+// newest few. An older base is found by a fingerprint of its own.
 const max_families_per_fingerprint = 8
 
 // How many bases a file is really compared with.
@@ -17,17 +18,20 @@ const max_candidates = 3
 
 // Returns the families whose bases share the most fingerprints with a file, best first.
 fn similar_families(state: State, sketch: [u64]) -> List<Text> {
-  var votes = Map<Text, Int>()
+  var found = Set<Text>()
   for fingerprint in sketch {
     sharing = state.sketches.all_with_key(it => it.fingerprint, fingerprint)
-    for family in sharing.reversed().limit(max_families_per_fingerprint).keys() {
-      votes.increment(family)
-    }
+    found.extend(sharing.reversed().limit(max_families_per_fingerprint).keys())
   }
 
   // Ids sort by age, so the newer family wins a tie.
-  ranked = votes.map((family, count) => (count, copy family)).sorted().reversed()
+  ranked = found.map(id => (shared_fingerprints(state, id, sketch), copy id)).sorted().reversed()
   ranked.first_items(max_candidates).map(((_, family)) => copy family)
+}
+
+fn shared_fingerprints(state: State, family: Str, sketch: [u64]) -> Int {
+  theirs = state.sketches.get(family) else panic("a sketch that's listed is there")
+  theirs.count(fingerprint => sketch.has(fingerprint))
 }
 
 // A file's differences from a family's base, and the bytes that they take.
