@@ -52,6 +52,17 @@ test "an upload can be repeated, but can't replace a statement" with scenarios {
   })
 }
 
+test "a part of a file, or a compressed body, isn't taken for the statement" with scenarios {
+  (name, value, status) =
+    each(("content-range", "bytes 5-9/10", 400), ("content-encoding", "gzip", 415))
+
+  with_server(() => {
+    sender = mailer().with_header(name, value)
+    expect sender.call_with_bytes("PUT", path("ann"), "56789").status() == status
+    expect upload(path("ann"), "0123456789").status() == 201
+  })
+}
+
 test "a download has the upload's media type, unless a browser would run it" with scenarios {
   with_server(() => {
     ann = customer("ann")
