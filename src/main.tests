@@ -63,6 +63,46 @@ test "a part of a file, or a compressed body, isn't taken for the statement" wit
   })
 }
 
+// The ways in which HTTP lets a client send a file.
+type Coding = identity | gzip | deflate | br | zstd | unheard_of
+type Offset = Int where 0 <= it < 10
+data Sending { codings: List<Coding>, in_capitals: Bool, part: (Offset, Offset)? }
+
+fn Sending.send(self, to: Str, file: [u8]) -> scenarios.Reply {
+  var sender = mailer(), body = copy file
+  if @part is some((a, b)) {
+    sender = sender.with_header("content-range", "bytes {min(a, b)}-{max(a, b)}/{file.size}")
+    body = copy file[min(a, b)..max(a, b) + 1]
+  }
+
+  if not @codings.is_empty() {
+    names = @codings.map(coding => coding.name).join(", ")
+    sender =
+      sender.with_header("content-encoding", if @in_capitals { names.upper_ascii() } else { names })
+  }
+
+  // This stands in for compression.
+  for coding in @codings {
+    if coding is not :identity { body = concat([coding.name, body]) }
+  }
+
+  sender.call_with_bytes("PUT", to, body)
+}
+
+test "however it's sent, an upload saves the whole file or nothing" (ways: List<Sending>)
+    with scenarios {
+  with_server(() => {
+    (ann, file) = (customer("ann"), "0123456789")
+    for i, way in ways {
+      status = way.send(path("ann", "{i}"), file).status()
+      if way.part is none and way.codings is ([] | [:identity]) { expect status == 201 }
+
+      fetched = ann.get(path("ann", "{i}"))
+      expect if status == 201 { fetched.body == file } else { fetched.status() == 404 }
+    }
+  })
+}
+
 test "a download has the upload's media type, unless a browser would run it" with scenarios {
   with_server(() => {
     ann = customer("ann")
