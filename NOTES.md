@@ -26,6 +26,8 @@
   path with any other gets 404.
 - A customer needs no account before statements are uploaded for them. Nothing limits how much
   staff may upload, apart from the disk.
+- An upload's body is the whole file. One with a Content-Range gets 400, and one with a
+  Content-Encoding other than `identity` gets 415.
 - To correct a statement, delete it and upload it again.
 - Another customer's statements get 404, and a customer is never told how theirs are stored.
 - A download has the upload's Content-Type, except that HTML and scripts are sent as plain text.

@@ -50,7 +50,20 @@ fn view(key: Key, original: Original) -> StatementView {
 }
 
 type MediaType = Text where it.size <= 255
+
 data UploadHeaders is http.Header { content_type: MediaType? }
+
+// The body is saved as it is, so it has to be the file itself.
+fn require_plain_file(request: Request) {
+  if request.header("content-range") is not none {
+    fail error.new(400, "Send the whole file, with no Content-Range.", code: "partial_upload")
+  }
+
+  coding = request.header("content-encoding") else "identity"
+  if not coding.equals_no_case_ascii("identity") {
+    fail error.new(415, "Send the file with no Content-Encoding.", code: "encoded_upload")
+  }
+}
 
 // The path names the statement, so an upload is safe to repeat without an idempotency key.
 fn upload(
@@ -67,6 +80,7 @@ fn upload(
     added == (customer, date, name) and saved == body.bytes
   }
 
+  require_plain_file(request)
   key: Key = (customer, date, name)
   file = body.bytes
   size = FileSize.of(file.size) else panic("the route limits the body's size")
