@@ -37,6 +37,11 @@ pub fn apply(edit state: State, edit tx: Tx, id: Str, command: Command) -> Propo
     state.proposals.row(id)?.conversion == conversion
   }
 
+  // A proposal that has ended stays as it ended.
+  claim if (old state).proposals.row(id) is some(was) and was.status is (:done | :canceled) {
+    state.proposals.row(id)?.status == was.status
+  }
+
   claim if books.are_right(old state) { contents.all_unharmed(old state, state) }
 
   proposal = error.found(state.proposals.get(id))
