@@ -214,10 +214,11 @@ pub State is saved_state.Stored {
 
     tx.guard_rule("a statement is never replaced by another", originals_fixed)
 
-    none_lost = access.may_delete(tx)
-      or statements.all_changes(before.statements, (_, _, now) => now is not none)
-
-    tx.guard_rule("only an administrator's change removes a statement", none_lost)
+    none_removed = statements.all_changes(before.statements, (_, _, now) => now is not none)
+    tx.guard_rule(
+      "only an administrator's change removes a statement",
+      none_removed or access.may_delete(tx),
+    )
 
     reads_back = statements.all_changes(before.statements, (key, _, _) => after.is_sound(key))
       and deltas.all_changes(before.deltas, (key, _, _) => after.is_sound(key))
@@ -253,7 +254,9 @@ pub State is saved_state.Stored {
     // stay, since an upload's plan is made before its change, and no proof spans the two.
     if not tx.skips_proof {
       proved require if books.are_right(before) { books.are_right(after) }
-      proved require if books.are_right(before) { none_lost }
+
+      // This doesn't call `access.may_delete`, or a slip there would change the rule with the code.
+      proved require if books.are_right(before) { none_removed or tx.role == access.admin_role }
       proved require if books.are_right(before) {
         every key: Key {
           before.statements.row(key) is none
