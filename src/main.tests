@@ -288,6 +288,32 @@ test "on a full disk, a large base is kept until there's room for its successor"
   })
 }
 
+test "on a full disk, a large base can go after its members, and a key can be revoked"
+    with scenarios {
+  with_server(() => {
+    (ann, layout) = (customer("ann"), samples.noise(1, 1 << 20))
+    for i in 0..3 { _ = upload(path("ann", "{i}"), concat([layout, "{i}"])) }
+
+    set_free_space(0)
+    for i in reverse 0..3 { expect admin().delete(path("ann", "{i}")).status() == 204 }
+    expect admin().get("/savings").int_at("stored_bytes") == 0
+    expect admin().delete("/customers/ann/key").status() == 204
+    expect ann.get("/customers/ann/statements").status() == 401
+  })
+}
+
+test "a deletion that's repeated under its key spares the corrected statement" with scenarios {
+  with_server(() => {
+    deleter = admin().with_header("idempotency-key", "correct-ann-january")
+    for file in ["wrong", "right"] {
+      expect upload(path("ann"), file).status() == 201
+      expect deleter.delete(path("ann")).status() == 204
+    }
+
+    expect customer("ann").get(path("ann")).body == "right"
+  })
+}
+
 test "whatever fails, deleting a base damages no statement, and frees the base" with scenarios {
   set_time_limit(5m)
   with_server(() => {

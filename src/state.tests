@@ -39,6 +39,30 @@ test "whatever is saved reads back as it was uploaded" {
   }).contains("reads back")
 }
 
+// An upload is compared with its base before its change begins, and no proof spans the two.
+test "an upload isn't saved if its base isn't the one that it was compared with" {
+  (base, file) = (samples.statement(1, 0), samples.statement(1, 1))
+  var other_base = copy base
+  other_base[3_000] ^= 1
+
+  var compared = Bench(), current = Bench()
+  compared.add(0, base)
+  current.add(0, other_base)
+  expect compared.statement(0).family == current.statement(0).family
+
+  var after = copy current.state
+  archive.add(
+    edit after,
+    edit current.tx,
+    key(1),
+    benches.original(file),
+    file,
+    compared.plan(file),
+  )
+  saved_state.run_rules(current.state, after, edit current.tx)
+  expect current.tx.broken_rule is some(broken) and "{broken.text()}".contains("reads back")
+}
+
 test "a base doesn't change while its family exists" {
   expect broken_by((state, id) => state.pages.remove((id, 0))).contains("base doesn't change")
   expect broken_by((state, id) => state.pages.put((id, 0), [])).contains("base doesn't change")
