@@ -10,6 +10,17 @@
   which starts at once.
 - **May administrators read statements?** They may list and delete them, but only the customer can
   download one. An administrator does issue the customers' keys, and so could use one.
+- **Does a shared base have to be deletable on a full disk?** One of over about 600 KB gets 507, and
+  its customer can still fetch it, until there's room or its members have been deleted. That's
+  because its successor is stored whole in the same change. Choosing the successor later would let
+  the deletion through, but uploads in between would found a second family for that layout.
+- **Should a proposal be withdrawn when a later review finds nothing?** It stays, with its old
+  estimate, since a sample can miss drift that's still there. So if the drifted statements have been
+  deleted, accepting it saves nothing, and costs up to its candidate's size.
+- **Do layouts differ in under a few percent of their bytes,** as when fonts fill most of a file? A
+  base has 32 fingerprints, which may then all be of the shared part. With more than three such
+  layouts, statements miss their own base, and reviews keep proposing new ones. Nothing is damaged,
+  but less is saved. The cure is more fingerprints, or moving statements between existing families.
 
 ## Rules that must always hold
 1. I get back exactly the bytes that were uploaded, whichever range I ask for.
@@ -23,14 +34,18 @@
 
 ## Other rules
 - A customer's id and a file's name have 1 to 128 letters, digits, dots, hyphens or underscores. A
-  path with any other gets 404.
+  path with any other gets 404, or 400 if it has a `%2F`, or a part that's just `.` or `..`.
 - A customer needs no account before statements are uploaded for them. Nothing limits how much
   staff may upload, apart from the disk.
 - An upload's body is the whole file. One with a Content-Range gets 400, and one with a
   Content-Encoding other than `identity` gets 415.
-- To correct a statement, delete it and upload it again.
+- To correct a statement, delete it and upload it again. Uploads and deletions ignore If-Match, so
+  a deletion that may be sent twice needs an Idempotency-Key, or it could remove the correction.
+- A write that repeats an Idempotency-Key within a day isn't done again, even if it's an upload
+  whose statement has since been deleted.
 - Another customer's statements get 404, and a customer is never told how theirs are stored.
-- A download has the upload's Content-Type, except that HTML and scripts are sent as plain text.
+- A download has the upload's Content-Type, except that HTML, CSS and scripts are sent as plain
+  text, and a multipart or malformed type as application/octet-stream.
 - A request for several byte ranges gets the whole file.
 - A file joins a family whenever that's smaller than storing it whole, however slightly. It's
   compared with the three bases that share the most fingerprints with it, and the newer wins a tie.
@@ -43,13 +58,14 @@
   and when a conversion finishes. A base is proposed if it shrinks a sample's differences by a tenth,
   and is estimated to save more than it costs. The estimate comes from a few dozen statements, so
   it's rough.
-- A family has one open proposal. Later reviews update it until it's accepted.
+- A family has one open proposal. Until it's accepted, any base that a later review finds replaces
+  its candidate, even if that would save less.
 - Deleting a proposal's candidate, or either of its bases, cancels it, even if it's paused. A
   canceled conversion keeps what it has moved.
 - If a conversion's new base has itself moved to a later one, its next step cancels it.
 - When a base is deleted, one of its family's latest members founds a new family, and the rest are
   stored again. Until they all have been, the old family is listed with no representative.
-- On a full disk, uploads get 507, and downloads and deletions go on. But deleting a base of over
-  about 600 KB that others use gets 507 too, since its successor has to be stored whole.
+- On a full disk, uploads get 507, and downloads and deletions go on. A large base that others use is
+  the exception (see the questions above).
 - Deleted bytes can stay in the store's files until it next merges them.
 - The sizes that administrators see count bases and differences, and not the store's own overhead.

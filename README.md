@@ -81,6 +81,7 @@ below cover that. Nothing is claimed about how long a reply takes.
 - A statement isn't replaced, only an administrator removes one, and the totals move with the rows.
 
 **Only tested:**
+- Refusing an upload whose body is only part of a file, or is encoded.
 - Sign-in, each route's role, and turning what's read into a reply, such as a download's headers or
   the administrators' reports.
 - That a list is complete, and that its cursor and the other routes say nothing of other customers.
@@ -89,8 +90,9 @@ below cover that. Nothing is claimed about how long a reply takes.
 - That this build reads the data that the first one saved (test/support/old_data).
 
 The tests compare generated histories with a plain archive, and simulate crashes, power failures,
-full and failing disks, and races. test/largest.stet runs the built server on 8 MiB files, and
-slow/million.stet on a million statements.
+full and failing disks, and races. test/largest.stet runs the built server on 8 MiB files,
+test/long_mailing.stet on 100,100 uploads with idempotency keys, and slow/million.stet on a million
+statements.
 
 In that run, on four cores, 20.2 GB of statements came to 239 MB of bases and differences, in a
 data folder of about 650 MB. The server took 2,300 uploads a second, in about 110 MB of memory.

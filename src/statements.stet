@@ -20,7 +20,8 @@ pub fn add_routes(edit router: http.Router<Text>) {
   router.stream("GET /customers/:customer/statements/:date/:name", download)
   router.write("DELETE /customers/:customer/statements/:date/:name", delete)
 
-  // The worst file takes about a second, in the change itself if its plan has gone out of date.
+  // The worst file takes nearly a second for each of three bases, in the change itself if its plan
+  // has gone out of date.
   router.with(http.Options { max_body: max_statement_size, cpu: 5s }, group => {
     group.write("PUT /customers/:customer/statements/:date/:name", upload)
   })
