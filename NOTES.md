@@ -1,26 +1,7 @@
 # Notes
 
 ## Open questions about the spec
-- **Does "by range" mean bytes or dates?** Both work: a download takes a Range header, and a
-  customer's list takes a range of dates.
-- **Does a proposed base need approval?** "Proposes" is taken to mean that it does, so nothing is
-  converted until an administrator accepts. The exception is a family whose base was deleted.
-- **When do a deleted base's bytes have to be gone?** Its statement can't be fetched from the moment
-  it's deleted. Its bytes are kept until the statements that depend on it have been moved off it,
-  which starts at once.
-- **May administrators read statements?** They may list and delete them, but only the customer can
-  download one. An administrator does issue the customers' keys, and so could use one.
-- **Does a shared base have to be deletable on a full disk?** One of over about 600 KB gets 507, and
-  its customer can still fetch it, until there's room or its members have been deleted. That's
-  because its successor is stored whole in the same change. Choosing the successor later would let
-  the deletion through, but uploads in between would found a second family for that layout.
-- **Should a proposal be withdrawn when a later review finds nothing?** It stays, with its old
-  estimate, since a sample can miss drift that's still there. So if the drifted statements have been
-  deleted, accepting it saves nothing, and costs up to its candidate's size.
-- **Do layouts differ in under a few percent of their bytes,** as when fonts fill most of a file? A
-  base has 32 fingerprints, which may then all be of the shared part. With more than three such
-  layouts, statements miss their own base, and reviews keep proposing new ones. Nothing is damaged,
-  but less is saved. The cure is more fingerprints, or moving statements between existing families.
+None.
 
 ## Rules that must always hold
 1. I get back exactly the bytes that were uploaded, whichever range I ask for.
@@ -33,6 +14,10 @@
 8. My statement stays until an administrator deletes it, and every later build can read it.
 
 ## Other rules
+- "By range" means both bytes and dates: a download takes a Range header, and a customer's list
+  takes a range of dates.
+- Administrators list and delete statements, but only the customer can download one. An
+  administrator does issue the customers' keys, and so could use one.
 - A customer's id and a file's name have 1 to 128 letters, digits, dots, hyphens or underscores. A
   path with any other gets 404, or 400 if it has a `%2F`, or a part that's just `.` or `..`.
 - A customer needs no account before statements are uploaded for them. Nothing limits how much
@@ -58,6 +43,8 @@
   and when a conversion finishes. A base is proposed if it shrinks a sample's differences by a tenth,
   and is estimated to save more than it costs. The estimate comes from a few dozen statements, so
   it's rough.
+- A proposal needs an administrator's approval, so nothing is converted until one accepts it. Only
+  the members of a deleted base move unasked.
 - A family has one open proposal. Until it's accepted, any base that a later review finds replaces
   its candidate, even if that would save less.
 - Deleting a proposal's candidate, or either of its bases, cancels it, even if it's paused. A
@@ -65,7 +52,10 @@
 - If a conversion's new base has itself moved to a later one, its next step cancels it.
 - When a base is deleted, one of its family's latest members founds a new family, and the rest are
   stored again. Until they all have been, the old family is listed with no representative.
-- On a full disk, uploads get 507, and downloads and deletions go on. A large base that others use is
-  the exception (see the questions above).
+- A deleted base can't be fetched from the moment it's deleted. Its bytes go once the statements
+  that depend on it have moved, which starts at once.
+- On a full disk, uploads get 507, and downloads and deletions go on. But deleting a shared base of
+  over about 600 KB may get 507, which harms nothing. It can go once there's room, or after its
+  members.
 - Deleted bytes can stay in the store's files until it next merges them.
 - The sizes that administrators see count bases and differences, and not the store's own overhead.
