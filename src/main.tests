@@ -314,6 +314,31 @@ test "a deletion that's repeated under its key spares the corrected statement" w
   })
 }
 
+const wrong_tag = `"8810ad581e59f2bc3928b261707a71308f7e139eb04820366dc4d5c18d980225"`
+const right_tag = `"27042f4e6eca7d0b2a7ee4026df2ecfa51d3339e6d122aa099118ecd8563bad9"`
+
+fn delete_if(condition: Str, target: Str = path("ann")) -> Int {
+  admin().with_header("if-match", condition).delete(target).status()
+}
+
+test "a deletion that names a version spares the corrected statement" with scenarios {
+  with_server(() => {
+    ann = customer("ann")
+    expect upload(path("ann"), "wrong").status() == 201
+    expect delete_if(wrong_tag) == 204
+    expect upload(path("ann"), "right").status() == 201
+
+    savings = admin().get("/savings").body
+    for condition in [wrong_tag, "W/{right_tag}", right_tag.replace(`"`, "")] {
+      expect delete_if(condition) == 412
+      expect admin().get("/savings").body == savings and ann.get(path("ann")).body == "right"
+    }
+
+    expect delete_if("{wrong_tag}, {right_tag}") == 204
+    for condition in ["*", right_tag, "malformed"] { expect delete_if(condition) == 404 }
+  })
+}
+
 test "whatever fails, deleting a base damages no statement, and frees the base" with scenarios {
   set_time_limit(5m)
   with_server(() => {
@@ -373,6 +398,21 @@ test "drift is noticed as a family grows, and nothing moves unasked" with scenar
     expect shown.text_at("status") == "proposed" and shown.int_at("estimated_saving") > 0
     expect customer("ann").get(shown.text_at("candidate")).contains("Layout 2")
     expect admin().get("/savings").int_at("families") == 1
+  })
+}
+
+test "a deletion that names another version leaves a base and a proposal alone" with scenarios {
+  with_server(() => {
+    upload_drifting(8)
+    proposal = await_proposal()
+    (shown, families) = (admin().get(proposal), admin().get("/families"))
+    for target in [families.text_at("items.0.representative"), shown.text_at("candidate")] {
+      expect delete_if(wrong_tag, target) == 412
+    }
+
+    wait(1m)
+    expect admin().get("/families").body == families.body
+    expect admin().get(proposal).body == shown.body and shown.text_at("status") == "proposed"
   })
 }
 
