@@ -317,8 +317,9 @@ test "a deletion that's repeated under its key spares the corrected statement" w
 const wrong_tag = `"8810ad581e59f2bc3928b261707a71308f7e139eb04820366dc4d5c18d980225"`
 const right_tag = `"27042f4e6eca7d0b2a7ee4026df2ecfa51d3339e6d122aa099118ecd8563bad9"`
 
+// Without the space, the test client would leave out an empty header.
 fn delete_if(condition: Str, target: Str = path("ann")) -> Int {
-  admin().with_header("if-match", condition).delete(target).status()
+  admin().with_header("if-match", " {condition}").delete(target).status()
 }
 
 test "a deletion that names a version spares the corrected statement" with scenarios {
@@ -336,6 +337,68 @@ test "a deletion that names a version spares the corrected statement" with scena
 
     expect delete_if("{wrong_tag}, {right_tag}") == 204
     for condition in ["*", right_tag, "malformed"] { expect delete_if(condition) == 404 }
+  })
+}
+
+// What a client may put between an If-Match header's commas.
+type Item = stored | other | weak | with_comma | nothing | many_others | malformed(Flaw)
+type Flaw = unquoted | unclosed | with_suffix | no_comma | with_space | lowercase_weak
+
+fn Item.written(self) -> Text {
+  match self {
+    :stored => right_tag
+    :other => wrong_tag
+    :weak => "W/{right_tag}"
+    :with_comma => `"a,*,b"`
+    :nothing => ""
+    :many_others => List.filled(40, wrong_tag).join(",")
+    :malformed(:unquoted) => right_tag.replace(`"`, "")
+    :malformed(:unclosed) => `"a`
+    :malformed(:with_suffix) => "{right_tag}x"
+    :malformed(:no_comma) => "{right_tag} {wrong_tag}"
+    :malformed(:with_space) => `"a b"`
+    :malformed(:lowercase_weak) => "w/{wrong_tag}"
+  }
+}
+
+// More items could be over the server's limit on headers.
+type Items = List<Item> where it.size <= 10
+
+test "a deletion goes ahead just if its If-Match lists the stored version" (
+  items: Items,
+  is_spaced: Bool,
+) with scenarios {
+  with_server(() => {
+    ann = customer("ann")
+    _ = upload(path("ann"), "right")
+    status = delete_if(items.map(it => it.written()).join(if is_spaced { " ,\t" } else { "," }))
+    if items.has(:stored) and not items.any(it => it is :malformed(_)) {
+      expect status == 204 and ann.get(path("ann")).status() == 404
+    } else {
+      expect status == 412 and ann.get(path("ann")).body == "right"
+    }
+  })
+}
+
+test "If-Match is the only condition on a deletion, and `*` fits any statement" with scenarios {
+  (name, value) = each(("if-match", "*"), ("if-none-match", "*"), ("if-unmodified-since", "never"))
+  with_server(() => {
+    _ = upload(path("ann"), "right")
+    expect admin().with_header(name, value).delete(path("ann")).status() == 204
+  })
+}
+
+test "deletions of one version that race with its correction never remove that" with scenarios {
+  with_server(() => {
+    _ = upload(path("ann"), "wrong")
+    statuses = simulate(only: [], () => tasks.map_index(3, _ => {
+      status = delete_if(wrong_tag)
+      _ = upload(path("ann"), "right")
+      status
+    }))
+
+    expect statuses.count(status => status == 204) == 1
+    expect customer("ann").get(path("ann")).body == "right"
   })
 }
 

@@ -220,6 +220,13 @@ fn version_of(original: Original) -> http.Version {
 fn delete(admin: Admin, request: Request, customer: Name, date: Date, name: Name) -> Response {
   claim before deletion.delete(_, _, deleted, _) { deleted == (customer, date, name) }
 
+  // A deletion that names one version of a statement never removes another.
+  claim before deletion.delete(_, _, _, stored) {
+    if request.header_bytes(http.HeaderToRead.of("if-match")) is some(sent) {
+      sent == "*" or sent.contains(version_of(stored.original).etag())
+    }
+  }
+
   database.write(request, admin, (state, tx) => {
     if not access.may_delete(tx) { panic("only administrators reach this route") }
     key: Key = (customer, date, name)
