@@ -12,6 +12,7 @@ None.
 6. No other customer can see my statements.
 7. The savings that administrators see add up to what's stored.
 8. My statement stays until an administrator deletes it, and every later build can read it.
+9. A deletion that names one version of a statement never removes another.
 
 ## Other rules
 - "By range" means both bytes and dates: a download takes a Range header, and a customer's list
@@ -24,8 +25,12 @@ None.
   staff may upload, apart from the disk.
 - An upload's body is the whole file. One with a Content-Range gets 400, and one with a
   Content-Encoding other than `identity` gets 415.
-- To correct a statement, delete it and upload it again. Uploads and deletions ignore If-Match, so
-  a deletion that may be sent twice needs an Idempotency-Key, or it could remove the correction.
+- To correct a statement, delete it and upload it again. A deletion that may be sent twice needs an
+  If-Match or an Idempotency-Key, or it could remove the correction. Uploads ignore If-Match.
+- A deletion with If-Match goes ahead only if that's `*`, or lists the ETag of the statement that's
+  stored at that moment. Otherwise it gets 412 and changes nothing, as it does if the header is
+  empty, or any part of it is malformed. A weak tag never matches. A missing statement gets 404,
+  whatever the header says.
 - A write that repeats an Idempotency-Key within a day isn't done again, even if it's an upload
   whose statement has since been deleted.
 - Another customer's statements get 404, and a customer is never told how theirs are stored.

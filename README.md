@@ -32,7 +32,7 @@ PORT and DATA default to 127.0.0.1, 8080 and `data`. In another terminal:
 |-|-|-|
 | `PUT /customers/:customer/statements/:date/:name` | mailer, admin | Stores a file of up to 8 MiB. The same bytes again get 200, and others get 409 |
 | `GET` the same path | that customer | Downloads it. Takes Range, If-Range and If-None-Match |
-| `DELETE` the same path | admin | Deletes it |
+| `DELETE` the same path | admin | Deletes it. Takes If-Match, with the ETag, which is the list's `sha256` in double quotes |
 | `GET /customers/:customer/statements?from=&through=` | that customer, admin | Lists statements between two dates, inclusive |
 | `POST`, `DELETE /customers/:customer/key` | admin | Issues the customer's key, in place of any other, or revokes it |
 | `GET /savings`, `/families`, `/families/:id` | admin | Shows the space saved, in all and by each family |
@@ -55,6 +55,8 @@ A list takes `limit` and `cursor`, and returns `items` and `next`, which is the 
 **Proved of single operations:**
 - A deletion removes its statement, and leaves every other with the same bytes, even if it was their
   base. Accepting a proposal, and each step of a conversion or of freeing a base, loses nothing.
+- A deletion with If-Match removes a statement only if the header is `*`, or contains the ETag of
+  the one that it removes.
 - The differences that are worked out for a file describe exactly that file, and the search for a
   base offers only those that are smaller than it.
 - An upload's rows describe the bytes that were sent, provided that the base it was compared with
@@ -82,6 +84,7 @@ below cover that. Nothing is claimed about how long a reply takes.
 
 **Only tested:**
 - Refusing an upload whose body is only part of a file, or is encoded.
+- That If-Match refuses a weak tag or a malformed list, and accepts a good one.
 - Sign-in, each route's role, and turning what's read into a reply, such as a download's headers or
   the administrators' reports.
 - That a list is complete, and that its cursor and the other routes say nothing of other customers.

@@ -12,6 +12,7 @@ import ./bases
 import ./contents
 import ./deletion
 import ./fingerprints
+import ./if_match
 import ./listing { Listing, Paging }
 import ./state { FileSize, Key, Name, Original, State, database, max_statement_size }
 
@@ -227,10 +228,17 @@ fn delete(admin: Admin, request: Request, customer: Name, date: Date, name: Name
     }
   }
 
+  condition = request.header_bytes("if-match")
   database.write(request, admin, (state, tx) => {
     if not access.may_delete(tx) { panic("only administrators reach this route") }
     key: Key = (customer, date, name)
-    deletion.delete(edit state, edit tx, key, error.found(state.statements.get(key)))
+    statement = error.found(state.statements.get(key))
+    etag = version_of(statement.original).etag()
+    if condition is some(header) and not if_match.accepts(header, etag) {
+      fail error.new(412, code: "precondition_failed")
+    }
+
+    deletion.delete(edit state, edit tx, key, statement)
     http.empty(204)
   })
 }
