@@ -42,6 +42,13 @@ fn product_statement(product: Int, person: Int) -> List<u8> {
   concat([samples.noise(0, 3_000), samples.noise(product + 1, 1_000), "{person}"])
 }
 
+// Founds a family, as an accepted proposal would, even if the file could have joined another.
+fn Bench.add_base(edit self, number: Int, file: [u8]) {
+  (key, original) = (benches.key(number), benches.original(file))
+  _ = found_family(edit @state, edit @tx, key, original, file, fingerprints.of(file))
+  @files[number] = copy file
+}
+
 // A layout has some of the bank's passages of small print, and then some text of its own.
 type OwnSize = Int where 50 <= it <= 1_000
 data Design { passages: [Bool; 4], own_size: OwnSize }
@@ -55,23 +62,13 @@ fn Design.file(self, number: Int) -> List<u8> {
   concat([file, samples.noise(number + 10, @own_size)])
 }
 
-// A base that has no fingerprint of its own can't be told from the others, so it may be missed.
+// There may be any number of bases here, so one that has no fingerprint of its own may be missed.
 test "a file finds its own layout's base, whatever other bases there are" (designs: List<Design>) {
   set_time_limit(2m)
   var bench = Bench()
   bases = List.filled_by(designs.size, i => designs[i].file(i))
   sketches = bases.map(base => fingerprints.of(base))
-  for i, base in bases {
-    key = benches.key(i)
-    _ = found_family(
-      edit bench.state,
-      edit bench.tx,
-      key,
-      benches.original(base),
-      base,
-      sketches[i],
-    )
-  }
+  for i, base in bases { bench.add_base(i, base) }
 
   for i, base in bases {
     file = concat([base, "Ann"])
@@ -79,6 +76,36 @@ test "a file finds its own layout's base, whatever other bases there are" (desig
     if has_its_own {
       expect bench.plan(file).fit?.family == bench.statement(i).family
     }
+  }
+}
+
+type FontsSize = Int where 1_000 <= it <= 30_000
+type Percent = Int where 0 <= it <= 100
+
+// Where a layout's own text comes among the fonts, and how long the personal details are in its
+// base and in another statement. All are percentages of the fonts' size.
+data Lookalike { own_at: Percent, in_base: Percent, in_statement: Percent }
+
+// The layout's own text is just over 1% of the longer of those two files.
+fn Lookalike.file(self, fonts: [u8], number: Int, is_base: Bool) -> List<u8> {
+  longest = fonts.size + fonts.size * max(@in_base, @in_statement) / 100
+  own = samples.noise(number + 1, longest / 99 + 1)
+  (person, percent) = if is_base { (number + 100, @in_base) } else { (number + 200, @in_statement) }
+  at = fonts.size * @own_at / 100
+  concat([fonts[..at], own, fonts[at..], samples.noise(person, fonts.size * percent / 100)])
+}
+
+test "among 20 layouts that have 1% of their bytes to themselves, a statement finds its own" (
+  size: FontsSize,
+  layouts: [Lookalike; 20],
+) {
+  set_time_limit(5m)
+  var bench = Bench()
+  fonts = samples.noise(0, size)
+  for i, layout in layouts { bench.add_base(i, layout.file(fonts, i, is_base: true)) }
+  for i, layout in layouts {
+    bench.add(100 + i, layout.file(fonts, i, is_base: false))
+    expect bench.statement(100 + i).family == bench.statement(i).family
   }
 }
 
