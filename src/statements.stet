@@ -18,8 +18,12 @@ import ./state { FileSize, Key, Name, Original, State, database, max_statement_s
 
 pub fn add_routes(edit router: http.Router<Text>) {
   router.read("GET /customers/:customer/statements", list)
-  router.stream("GET /customers/:customer/statements/:date/:name", download)
   router.write("DELETE /customers/:customer/statements/:date/:name", delete)
+
+  // Rebuilding the worst file can take more than the usual 250 ms on a slow machine.
+  router.with(http.Options { cpu: 2s }, group => {
+    group.stream("GET /customers/:customer/statements/:date/:name", download)
+  })
 
   // The worst file takes nearly a second for each of three bases, in the change itself if its plan
   // has gone out of date.
