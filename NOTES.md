@@ -38,8 +38,9 @@ None.
   text, and a multipart or malformed type as application/octet-stream.
 - A request for several byte ranges gets the whole file.
 - A file joins a family whenever that's smaller than storing it whole, however slightly. It's
-  compared with the three bases that share the most fingerprints with it, and the newer wins a tie.
-  A base is overlooked if each fingerprint that it shares belongs to eight newer ones too.
+  compared with the three bases that its fingerprints say are most like it, and the newer wins a tie.
+- Among 20 layouts that each have 1% of their bytes to themselves, a statement finds its own
+  layout's base, whichever build stored that. README.md says where sampling fails.
 - A file of under 32 bytes has no fingerprints, and is stored whole. Files are compared as they're
   sent, so compressed or encrypted ones save little.
 - A family is one base and the statements that use it. So an accepted proposal founds a new family,

@@ -43,6 +43,25 @@ PORT and DATA default to 127.0.0.1, 8080 and `data`. In another terminal:
 
 A list takes `limit` and `cursor`, and returns `items` and `next`, which is the next page's cursor.
 
+## How alike layouts can be
+
+Each base has 32 fingerprints, which lead a statement to the bases that are like it. If more than
+three look equally good, as when fonts and logos fill most of each file, about 1,000 fingerprints of
+each tell them apart. Those are made and saved when a base first needs them, so an earlier build's
+archive needs no conversion.
+
+A statement can still miss its own layout's base in two ways. It then takes more space, and a review
+may propose a second base for that layout. Nothing is damaged.
+- **The layouts are too alike,** so that no fingerprint comes from a layout's own bytes. If those are
+  1% of the file, that happens to about one layout in 28,000. At 0.5% it's one in 170, and at 0.1%
+  one in three. Bytes that repeat, such as padding, count only once.
+- **There are too many.** A statement is told apart from up to 64 bases that share its fonts,
+  counting those of old layouts that still have statements. Beyond that, an older base is found only
+  if one of its 32 fingerprints is its own, which at 1% is so for about one in four.
+
+Uploads were about a tenth slower among 20 such bases than with 32 fingerprints alone, and a third
+slower among 95.
+
 ## How sure it is
 
 **Proved for every route and job,** including any that's added later:
@@ -94,8 +113,8 @@ below cover that. Nothing is claimed about how long a reply takes.
 
 The tests compare generated histories with a plain archive, and simulate crashes, power failures,
 full and failing disks, and races. test/largest.stet runs the built server on 8 MiB files,
-test/long_mailing.stet on 100,100 uploads with idempotency keys, and slow/million.stet on a million
-statements.
+test/long_mailing.stet on 100,100 uploads with idempotency keys, slow/shared_fonts.stet on 14 layouts
+that differ by 1%, and slow/million.stet on a million statements.
 
 In that run, on four cores, 20.2 GB of statements came to 239 MB of bases and differences, in a
 data folder of about 650 MB. The server took 2,300 uploads a second, in about 110 MB of memory.

@@ -7,32 +7,8 @@ import ./contents
 import ./delta { Base, Delta, Excerpt }
 import ./fingerprints
 import ./reviews
+import ./similarity { Choice }
 import ./state { Family, FileSize, Form, Key, Original, State, Statement }
-
-// A fingerprint of common small print may belong to any number of bases, so it only leads to the
-// newest few. An older base is found by a fingerprint of its own.
-const max_families_per_fingerprint = 8
-
-// How many bases a file is really compared with.
-const max_candidates = 3
-
-// Returns the families whose bases share the most fingerprints with a file, best first.
-fn similar_families(state: State, sketch: [u64]) -> List<Text> {
-  var found = Set<Text>()
-  for fingerprint in sketch {
-    sharing = state.sketches.all_with_key(it => it.fingerprint, fingerprint)
-    found.extend(sharing.reversed().limit(max_families_per_fingerprint).keys())
-  }
-
-  // Ids sort by age, so the newer family wins a tie.
-  ranked = found.map(id => (shared_fingerprints(state, id, sketch), copy id)).sorted().reversed()
-  ranked.first_items(max_candidates).map(((_, family)) => copy family)
-}
-
-fn shared_fingerprints(state: State, family: Str, sketch: [u64]) -> Int {
-  theirs = state.sketches.get(family) else panic("a sketch that's listed is there")
-  theirs.count(fingerprint => sketch.has(fingerprint))
-}
 
 // A file's differences from a family's base, and the bytes that they take.
 pub type Fit { pub readonly family: Text, pub readonly delta: Delta, pub readonly size: FileSize }
@@ -74,7 +50,7 @@ fn best_fit(state: State, families: [Text], file: [u8]) -> Fit? {
 }
 
 // Where a file would go. With no fit, it would be the base of a new family.
-pub type Plan { sketch: List<u64>, candidates: List<Text>, fit: Fit? }
+pub type Plan { sketch: List<u64>, shortlist: List<Text>, choice: Choice, fit: Fit? }
 
 pub spec fn Plan.suits(self, state: State, file: [u8]) -> Bool {
   if @fit is some(fit) { fit.suits(state, file) }
@@ -83,20 +59,21 @@ pub spec fn Plan.suits(self, state: State, file: [u8]) -> Bool {
 pub fn plan(state: State, file: [u8], sketch: [u64]) -> Plan {
   claim if books.are_right(state) { result.suits(state, file) }
 
-  candidates = similar_families(state, sketch)
-  Plan { sketch, candidates, fit: best_fit(state, candidates, file) }
+  shortlist = similarity.shortlist(state, sketch)
+  choice = similarity.choose(state, shortlist, file)
+  Plan { sketch, shortlist, fit: best_fit(state, choice.candidates, file), choice }
 }
 
-// Returns how many bytes of bases the file was compared with.
-pub fn Plan.bytes_compared(self, state: State) -> Int {
-  @candidates.sum(id => state.family(id).base_size)
+// Returns how many bytes of bases were read to make the plan.
+pub fn Plan.bytes_read(self, state: State) -> Int {
+  (@choice.candidates + @choice.new_sketches.keys()).sum(id => state.family(id).base_size)
 }
 
 // Uploads that arrive together with a new layout all find no family. Looking again keeps them from
 // founding one each.
 fn Plan.is_current(self, state: State) -> Bool {
   if @fit is some(fit) { return state.is_open(fit.family) }
-  similar_families(state, @sketch) == @candidates
+  similarity.shortlist(state, @sketch) == @shortlist
 }
 
 // Stores a statement. The plan has to be for this file, but may have been made before the change.
@@ -116,6 +93,7 @@ pub fn add(
     contents.holds(state, key, file)
   }
 
+  similarity.save_sketches(edit state, planned.choice)
   fit = if planned.is_current(state) { planned.fit } else { plan(state, file, planned.sketch).fit }
   if fit is some(found) {
     join(edit state, edit tx, key, original, found)
@@ -197,7 +175,12 @@ pub fn leave(edit state: State, key: Key, statement: Statement) {
 
   id = statement.family
   state.statements.remove(key)
-  if statement.form is :base { state.sketches.remove(id) } else { state.deltas.remove(key) }
+  if statement.form is :base {
+    state.sketches.remove(id)
+    state.fine_sketches.remove(id)
+  } else {
+    state.deltas.remove(key)
+  }
 
   proof books.empty_family_has_no_bytes(state, id)
   var family = state.family(id)

@@ -109,6 +109,50 @@ test "among 20 layouts that have 1% of their bytes to themselves, a statement fi
   }
 }
 
+// Returns an archive with a base for each of `count` layouts that differ in 1% of their bytes.
+fn with_lookalikes(count: Int) -> Bench {
+  var bench = Bench()
+  for layout in 0..count { bench.add_base(layout, lookalike(layout, "Ann")) }
+  bench
+}
+
+fn lookalike(layout: Int, person: Str) -> List<u8> {
+  concat([samples.noise(0, 9_900), samples.noise(layout + 1, 101), person])
+}
+
+test "a statement finds its own base among 64 lookalikes" {
+  var bench = with_lookalikes(64)
+  for layout in 0..64 {
+    bench.add(100 + layout, lookalike(layout, "Bo"))
+    expect bench.statement(100 + layout).family == bench.statement(layout).family
+  }
+}
+
+test "a fine sketch is made once, when it's first needed, and goes with its base" {
+  var bench = with_lookalikes(8)
+  expect bench.state.fine_sketches.size() == 0
+
+  // One base is deleted between the plan and its change.
+  file = lookalike(8, "Bo")
+  plan = bench.plan(file)
+  bench.delete(0)
+  bench.add_as_planned(8, file, plan)
+  expect bench.state.fine_sketches.size() == 7 and bench.plan(file).choice.new_sketches.is_empty()
+
+  for number in reverse 1..=8 { bench.delete(number) }
+  expect bench.state.fine_sketches.size() == 0
+}
+
+test "the members of a deleted base find its successor among lookalikes" {
+  var bench = with_lookalikes(20)
+  for i in 100..104 { bench.add(i, lookalike(0, "{i}")) }
+  bench.delete(0)
+  bench.settle()
+  for i in 100..103 {
+    expect bench.statement(i).family == bench.statement(103).family
+  }
+}
+
 test "differences are used only when they're smaller than the file" {
   file = samples.statement(1, 1)
   base = samples.statement(1, 0)

@@ -58,7 +58,7 @@ pub fn step(edit state: State, edit tx: Tx, id: Str) {
     statement = state.statement(key)
     file = archive.read(state, key, statement)
     plan = archive.plan(state, file, fingerprints.of(file))
-    work += base_size + file.size + plan.bytes_compared(state)
+    work += base_size + file.size + plan.bytes_read(state)
     archive.leave(edit state, key, statement)
     archive.add(edit state, edit tx, key, statement.original, file, plan)
     if work >= steps.max_bytes { break }

@@ -9,14 +9,21 @@ fn plain(file: [u8]) -> List<u64> {
     hashes.push_unique(hash)
   }
 
-  copy hashes.sorted().first_items(32)
+  hashes.sorted()
 }
 
 fn in_common(a: [u8], b: [u8]) -> Int { Set.of(of(a)).intersection(Set.of(of(b))).size }
 
 test "fingerprints are the smallest hashes of any run" (start: List<u8>, noise: u8, run: u8) {
   file = concat([start, samples.noise(1, noise), List.filled(run, u8(7)), start])
-  expect of(file) == plain(file)
+  expect of(file) == plain(file).first_items(32)
+}
+
+test "a fine sketch is about 1,024 of the smallest hashes, or all that a short file has" {
+  file = samples.noise(1, each(0, 31, 32, 1_024, 1_500, 6_000))
+  (sketch, all) = (fine(file), plain(file))
+  expect sketch == all.first_items(sketch.size)
+  expect if file.size <= 1_024 { sketch == all } else { 900 < sketch.size < 1_150 }
 }
 
 test "similar files share most of their fingerprints, and unrelated ones share none" {

@@ -142,6 +142,8 @@ pub type State {
   pub families: Table<Text, Family, OnDisk, FamilyIndexes> = Table(),
   // each base's fingerprints
   pub sketches: Table<Text, List<u64>, OnDisk, SketchIndexes> = Table(),
+  // for the bases that have needed one
+  pub fine_sketches: Table<Text, List<u64>, OnDisk> = Table(),
   pub pages: Table<(Text, Int), List<u8>, OnDisk> = Table(),  // each family's base, in order
   pub proposals: Table<Text, Proposal, OnDisk, ProposalIndexes> = Table(),
   pub totals: Totals = Totals {},
@@ -205,8 +207,17 @@ pub State is saved_state.Stored {
 
   fn rules(before: State, after: State, edit tx: Tx) {
     // A new table won't compile until it's listed here. Sketches only guide the search for a base.
-    State { keys: _, statements, deltas, families, sketches: _, pages, proposals: _, totals } =
-      after
+    State {
+      keys: _,
+      statements,
+      deltas,
+      families,
+      sketches: _,
+      fine_sketches: _,
+      pages,
+      proposals: _,
+      totals,
+    } = after
 
     originals_fixed = statements.all_changes(before.statements, (_, was, now) => {
       was is none or now is none or was?.original == now?.original

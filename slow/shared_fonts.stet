@@ -3,7 +3,7 @@
 import exec
 import random
 import web
-import ./support/server { admin, check, mailer, path, put, read, timed, wait_until }
+import /test/support/server { admin, check, mailer, path, put, read, timed, wait_until }
 
 const layouts = 14
 
