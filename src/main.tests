@@ -492,6 +492,50 @@ test "an administrator can ask for a review" with scenarios {
   })
 }
 
+// Uploads 20 statements of one layout and 20 of another, and returns their waiting proposal's path.
+fn propose_second_layout() -> Text {
+  for i in 0..40 {
+    file = concat([samples.noise(0, 10_000), samples.noise(1 + i / 20, 2_000), "Customer {i}\n"])
+    expect upload(path("ann", "{i}"), file).status() == 201
+  }
+
+  _ = admin().post("/families/{admin().get("/families").text_at("items.0.id")}/review", "")
+  wait(5s)
+  await_proposal()
+}
+
+fn stored_bytes() -> Int { admin().get("/savings").int_at("stored_bytes") }
+
+test "a proposal is withdrawn once the statements that it would help are deleted" with scenarios {
+  with_server(() => {
+    proposal = propose_second_layout()
+    candidate = admin().get(proposal).text_at("candidate")
+    second_layout = List.filled_by(20, i => path("ann", "{20 + i}"))
+    expect second_layout.has(candidate)
+    for target in second_layout {
+      if target != candidate { expect admin().delete(target).status() == 204 }
+    }
+
+    stored = stored_bytes()
+    wait(5s)
+    expect not admin().get("/proposals").contains(`"status":"proposed"`)
+    expect admin().post("{proposal}/accept", "").status() == 409 and stored_bytes() == stored
+  })
+}
+
+test "a proposal that's still worthwhile outlasts a deletion" with scenarios {
+  with_server(() => {
+    proposal = propose_second_layout()
+    expect admin().delete(path("ann", "5")).status() == 204
+    stored = stored_bytes()
+    wait(5s)
+    expect admin().get(proposal).text_at("status") == "proposed"
+    expect admin().post("{proposal}/accept", "").status() == 200
+    expect becomes_true(1m, () => admin().get(proposal).text_at("status") == "done")
+    expect stored_bytes() < stored
+  })
+}
+
 test "when a conversion ends, another layout among those that stayed is noticed" with scenarios {
   with_server(() => {
     heading = samples.noise(0, 1_000)
