@@ -35,6 +35,13 @@ fn review(job: jobs.Job<Text>) -> Finding? {
 
 // A family has one open proposal, which later reviews bring up to date until it's accepted.
 pub fn save(edit state: State, edit tx: Tx, family: Text, finding: Finding?) {
+  // A review never cancels or alters a proposal that has been accepted or has ended.
+  claim every id: Text {
+    if (old state).proposals.row(id) is some(was) and was.status is not :proposed {
+      state.proposals.row(id) == was
+    }
+  }
+
   Finding { position, estimated_saving } = finding else return
 
   // Statements may have been deleted or moved since the review read them.
