@@ -46,13 +46,17 @@ None.
 - A family is one base and the statements that use it. So an accepted proposal founds a new family,
   and only those that get smaller move there. Families aren't merged.
 - A family is reviewed when 8, 16, 32, 64 and 128 statements have joined it, then after every 256,
-  and when a conversion finishes. A base is proposed if it shrinks a sample's differences by a tenth,
-  and is estimated to save more than it costs. The estimate comes from a few dozen statements, so
-  it's rough.
+  and when a conversion finishes. Deleting any of its statements brings on a review too, while a
+  proposal is waiting to be accepted or another review is under way.
+- A base is proposed if it shrinks a sample's differences by a tenth, and is estimated to save more
+  than it costs. The estimate comes from a few dozen statements, so it's rough.
 - A proposal needs an administrator's approval, so nothing is converted until one accepts it. Only
   the members of a deleted base move unasked.
-- A family has one open proposal. Until it's accepted, any base that a later review finds replaces
-  its candidate, even if that would save less.
+- A family has one open proposal. While it's waiting, every review estimates its candidate afresh,
+  beside any others that it tries. The proposal takes the best of them, with the new estimate, or is
+  canceled if none qualifies. The waiting candidate wins a tie. Until a review has finished, the old
+  estimate is shown, and the proposal can be accepted.
+- A review never cancels or alters a proposal that has been accepted, even if it's paused.
 - Deleting a proposal's candidate, or either of its bases, cancels it, even if it's paused. A
   canceled conversion keeps what it has moved.
 - If a conversion's new base has itself moved to a later one, its next step cancels it.

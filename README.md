@@ -83,6 +83,7 @@ slower among 95.
 - If a statement's rows describe a file, reading any range gives exactly that range of it, and
   takes one base. The part of the base that's read has all that the range copies.
 - Pausing and resuming keep a conversion's place, and no command restarts a proposal that has ended.
+- Saving a review's result leaves alone every proposal that has been accepted or has ended.
 - A download succeeds only for the customer in its path, and a list only for that customer or an
   administrator.
 - What a download reads from the store, or its refusal, depends on that one upload, and not on any
@@ -107,7 +108,7 @@ below cover that. Nothing is claimed about how long a reply takes.
 - Sign-in, each route's role, and turning what's read into a reply, such as a download's headers or
   the administrators' reports.
 - That a list is complete, and that its cursor and the other routes say nothing of other customers.
-- Finding similar files, when reviews happen, and the quality of proposals.
+- Finding similar files, when reviews happen, the quality of proposals, and withdrawing stale ones.
 - That conversions and deletions finish, and go on from their place after a restart.
 - That this build reads the data that the first one saved (test/support/old_data).
 

@@ -17,19 +17,28 @@ const min_percent_gained = 10
 // A better base, by its position in the family. The saving is net of storing that base whole.
 pub data Finding { position: Int, estimated_saving: Int }
 
+// If the family has a waiting proposal, its candidate is among those that are tried.
 pub fn find_better_base(state: State, id: Str, first_span: Int = latest_count) -> Finding? {
   if not state.is_open(id) { return none }
 
-  family = state.family(id)
-  var findings = findings_among(state, id, 1, family.members - 1)
+  members = state.family(id).members
+  waiting = waiting_candidate(state, id)
+  var findings = List<Finding>()
+
+  // In a large family, the other samples may miss the drift that the candidate was proposed for.
+  if waiting is some(candidate) and members > latest_count {
+    (from, upto) = (candidate.rank - latest_count / 2, candidate.rank + latest_count / 2)
+    neighbors = take_sample(state, id, max(from, 1), min(upto, members))
+    if judge(candidate, neighbors) is some(finding) { findings.push(finding) }
+  }
+
+  findings.append(findings_among(take_sample(state, id, 1, members), waiting))
 
   // Drift among the latest members is followed back, to see how many of the earlier ones it
   // affects.
   var span = first_span
-  while span < family.next_position - 1 {
-    first = family.next_position - span
-    latest = state.statements.all_by(it => it.place).under(id).from((id, first))
-    found = findings_among(state, id, first, latest.count())
+  while span < members - 1 {
+    found = findings_among(take_sample(state, id, members - span, members), waiting)
     if found.is_empty() { break }
     findings.append(found)
     span *= 4
@@ -37,51 +46,91 @@ pub fn find_better_base(state: State, id: Str, first_span: Int = latest_count) -
 
   findings
     .filter(finding => finding.estimated_saving > 0)
-    .max_by(finding => finding.estimated_saving)
+    .max_by(finding => (finding.estimated_saving, finding.position == waiting?.statement.position))
 }
 
-data Sampled { statement: Statement, file: List<u8> }
+// A member's rank counts the earlier ones that are still there. Positions have gaps where members
+// have left, so a sample of those would overcount whoever comes after a gap.
+data Member { rank: Int, statement: Statement, file: List<u8> }
 
-// Tries candidates from among the `population` members whose positions are `first` or later.
-fn findings_among(state: State, id: Str, first: Int, population: Int) -> List<Finding> {
-  // Those with the largest differences have drifted most, but the very largest may be a one-off.
-  var sample = take_sample(state, id, first)
-  sample.sort_by(member => -member.statement.delta_size())
-  tried = min(candidate_count, sample.size)
-  List
-    .filled_by(tried, i => i * sample.size / tried)
-    .filter_map(at => judge(sample, at, population))
+fn rank_at(state: State, id: Str, position: Int) -> Int {
+  state.statements.all_by(it => it.place).under(id).before((id, position)).count()
 }
 
-// Returns members at evenly spaced positions, or all of them if there are few.
-fn take_sample(state: State, id: Str, first: Int) -> List<Sampled> {
-  span = state.family(id).next_position - first
-  var sample = List<Sampled>(), unseen = first
-  for i in 0..sample_size {
-    position = max(unseen, first + span * i / sample_size)
-    [(key, statement)] = state.members_from(id, position, 1) else break
-    sample.push(Sampled { statement, file: archive.read(state, key, statement) })
-    unseen = statement.position + 1
+fn read_member(state: State, id: Str, position: Int) -> Member {
+  (key, statement) = state.member_at(id, position) else panic("that member hasn't left")
+  Member {
+    rank: rank_at(state, id, position),
+    statement,
+    file: archive.read(state, key, statement),
+  }
+}
+
+fn position_of(state: State, id: Str, rank: Int) -> Int {
+  family = state.family(id)
+  var low = rank, high = rank + family.next_position - family.members
+  while low < high {
+    middle = (low + high) / 2
+    if rank_at(state, id, middle + 1) > rank { high = middle } else { low = middle + 1 }
   }
 
-  sample
+  low
 }
 
-// Returns none unless the sample's member `at` would be a clearly better base.
-fn judge(sample: [Sampled], at: Size, population: Int) -> Finding? {
-  candidate = sample[at].statement
-  base = Base(sample[at].file)
-  var stored = 0, gained = 0
-  for i, member in sample {
-    if i == at { continue }
+fn waiting_candidate(state: State, id: Str) -> Member? {
+  (_, proposal) = try state.waiting_proposal(id)
+  read_member(state, id, proposal.position)
+}
+
+// Some members, which stand for all those whose ranks are in `from..upto`.
+data Sample { from: Int, upto: Int, members: List<Member> }
+
+// Takes members of evenly spaced ranks, or all of them if there are few.
+fn take_sample(state: State, id: Str, from: Int, upto: Int) -> Sample {
+  count = min(sample_size, upto - from)
+  ranks = List.filled_by(count, i => from + (upto - from) * i / count)
+  Sample {
+    from,
+    upto,
+    members: ranks.map(rank => read_member(state, id, position_of(state, id, rank))),
+  }
+}
+
+// Tries a few of the sample's members as a base, and any candidate that's waiting.
+fn findings_among(take sample: Sample, waiting: Member?) -> List<Finding> {
+  // Those with the largest differences have drifted most, but the very largest may be a one-off.
+  sample.members.sort_by(member => -member.statement.delta_size())
+  size = sample.members.size
+  tried = min(candidate_count, size)
+  var findings =
+    List.filled_by(tried, i => i * size / tried).filter_map(at => judge(sample.members[at], sample))
+
+  if waiting is some(candidate) and judge(candidate, sample) is some(finding) {
+    findings.push(finding)
+  }
+
+  findings
+}
+
+// Returns none unless the candidate would be a clearly better base for the sample's other members.
+fn judge(candidate: Member, sample: Sample) -> Finding? {
+  base = Base(candidate.file)
+  var compared = 0, stored = 0, gained = 0
+  for member in sample.members {
+    if member.rank == candidate.rank { continue }
     size = member.statement.delta_size()
+    compared += 1
     stored += size
     gained += max(size - base.diff(member.file).stored_size(), 0)  // It only moves if it gains.
   }
 
   if gained == 0 or gained * 100 < stored * min_percent_gained { return none }
 
-  cost = candidate.original.size - candidate.delta_size()
-  estimated_saving = gained * (population - 1) / (sample.size - 1) - cost
-  Finding { position: candidate.position, estimated_saving }
+  is_among_them = sample.from <= candidate.rank < sample.upto
+  others = sample.upto - sample.from - if is_among_them { 1 } else { 0 }
+  cost = candidate.statement.original.size - candidate.statement.delta_size()
+  Finding {
+    position: candidate.statement.position,
+    estimated_saving: gained * others / compared - cost,
+  }
 }

@@ -86,7 +86,7 @@ test "a few statements that are left after a gap don't stand for those that were
   })
 }
 
-// On a slow disk, the review can read the family while the deletion is still being saved.
+// A simulated review takes no time, so reviews.tests has the deletion that comes during one.
 test "a deletion that races with a family's first review leaves no stale proposal" {
   delay = each(0ms, 100ms, 300ms, 500ms, 900ms)
   with_family(1, 6, review => {

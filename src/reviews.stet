@@ -33,7 +33,8 @@ fn review(job: jobs.Job<Text>) -> Finding? {
   store.read_state(database.state(), state => drift.find_better_base(state, job.value))
 }
 
-// A family has one open proposal, which later reviews bring up to date until it's accepted.
+// A family has one open proposal, which later reviews bring up to date or withdraw, until it's
+// accepted.
 pub fn save(edit state: State, edit tx: Tx, family: Text, finding: Finding?) {
   // A review never cancels or alters a proposal that has been accepted or has ended.
   claim every id: Text {
@@ -42,7 +43,10 @@ pub fn save(edit state: State, edit tx: Tx, family: Text, finding: Finding?) {
     }
   }
 
-  Finding { position, estimated_saving } = finding else return
+  Finding { position, estimated_saving } = finding else {
+    (id, stale) = state.waiting_proposal(family) else return
+    return state.proposals.put(id, Proposal { ..stale, status: :canceled })
+  }
 
   // Statements may have been deleted or moved since the review read them.
   if not state.is_open(family) { return }
@@ -55,7 +59,8 @@ pub fn save(edit state: State, edit tx: Tx, family: Text, finding: Finding?) {
   }
 }
 
-// Cancels the proposals that depended on a statement that has been deleted.
+// Cancels the proposals that depended on a statement that has been deleted, and asks for a new
+// estimate of any that may have counted it.
 pub fn forget(edit state: State, edit tx: Tx, deleted: Statement) {
   is_base = deleted.form is :base
   if state.open_proposal(deleted.family) is some((id, proposal))
@@ -65,6 +70,12 @@ pub fn forget(edit state: State, edit tx: Tx, deleted: Statement) {
 
   if is_base and state.open_proposal_into(deleted.family) is some((id, proposal)) {
     cancel(edit state, edit tx, id, proposal)
+  }
+
+  // A review that's under way may be about to make a proposal.
+  if state.waiting_proposal(deleted.family) is not none
+      or Reviews {}.count_for(tx, deleted.family) > 0 {
+    request(edit tx, deleted.family)
   }
 }
 

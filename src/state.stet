@@ -195,6 +195,12 @@ pub fn State.open_proposal(self, family: Str) -> (Text, Proposal)? {
   @proposals.find(it => it.open_for, family)
 }
 
+// Returns the family's open proposal, unless it has been accepted.
+pub fn State.waiting_proposal(self, family: Str) -> (Text, Proposal)? {
+  (id, proposal) = try @open_proposal(family)
+  if proposal.status is :proposed { (id, proposal) } else { none }
+}
+
 // Returns the proposal that founded this family, unless it has ended.
 pub fn State.open_proposal_into(self, family: Str) -> (Text, Proposal)? {
   @proposals.find(it => it.open_into, family)
