@@ -598,6 +598,22 @@ test "a revoked key stops working, and the statements stay" with scenarios {
   })
 }
 
+test "the log says who deleted which statement, and holds no secret" with scenarios {
+  with_server(() => {
+    since = scenarios.checkpoint()
+    key = admin().post("/customers/ann/key", "").text_at("key")
+    expect upload(path("ann"), "Closing balance 1234").status() == 201
+    expect admin().delete(path("ann")).status() == 204
+
+    lines = since.log_lines()
+    words = ["DELETE", "root", "ann", "2027-01-31", "checking.txt"]
+    expect lines.count(line => words.all(word => line.contains(word))) == 1
+    for secret in [key, "token-0123456789", "Closing balance"] {
+      expect not lines.any(line => line.contains(secret))
+    }
+  })
+}
+
 // The next two tests find each route by themselves, starting from these requests.
 fn set_up_customer(name: Str) -> Customer { set_up(name, customer(name)) }
 
