@@ -614,6 +614,39 @@ test "the log says who deleted which statement, and holds no secret" with scenar
   })
 }
 
+type NameSize = Int where 1 <= it <= 128
+type Deletion = plain | if_wrong | under_one_key
+data Round { uploads_correction: Bool, deletion: Deletion }
+
+test "the log lists in full just the statements that were really deleted" (
+  size: NameSize,
+  rounds: List<Round>,
+) with scenarios {
+  with_server(() => {
+    (owner, since) = ("c".repeat(size), scenarios.checkpoint())
+    (holder, target) = (customer(owner), path(owner, "n".repeat(size)))
+    var gone = List<Text>()
+    for round in rounds {
+      _ = upload(target, if round.uploads_correction { "right" } else { "wrong" })
+      etag = holder.get(target).header("etag")
+      deleter = match round.deletion {
+        :plain => admin()
+        :if_wrong => admin().with_header("if-match", wrong_tag)
+        :under_one_key => admin().with_header("idempotency-key", "correct-ann-january")
+      }
+
+      _ = deleter.delete(target)
+      if holder.get(target).status() == 404 { gone.push(etag) }
+    }
+
+    lines = since.log_lines().filter(line => line.contains("deleted"))
+    expect lines.size == gone.size
+    for i, etag in gone {
+      expect lines[i].contains(target) and lines[i].contains(etag) and lines[i].contains("root")
+    }
+  })
+}
+
 // The next two tests find each route by themselves, starting from these requests.
 fn set_up_customer(name: Str) -> Customer { set_up(name, customer(name)) }
 
