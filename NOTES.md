@@ -33,6 +33,8 @@ None.
   whatever the header says.
 - A write that repeats an Idempotency-Key within a day isn't done again, even if it's an upload
   whose statement has since been deleted.
+- The log names each deleted statement's customer, date and name, and the administrator. No line
+  holds a token, a customer's key or a statement's contents.
 - Another customer's statements get 404, and a customer is never told how theirs are stored.
 - A download has the upload's Content-Type, except that HTML, CSS and scripts are sent as plain
   text, and a multipart or malformed type as application/octet-stream.

@@ -43,6 +43,18 @@ PORT and DATA default to 127.0.0.1, 8080 and `data`. In another terminal:
 
 A list takes `limit` and `cursor`, and returns `items` and `next`, which is the next page's cursor.
 
+## The log
+
+It goes to standard error. Each write gets an `audit: attempt` line before it begins, which names
+the caller, and any customer, date and name in its path. That line shortens a long name, and doesn't
+mean that the write was done. A statement that really went also gets a line like this:
+
+    deleted /customers/ann/statements/2027-01-31/checking.txt etag "8810ad58…" caller admin:root
+
+To repeat the deletions after restoring a backup, send each of those again with its ETag in
+If-Match, which spares any correction. A crash just after a deletion can lose this line, so check
+the last attempts before one.
+
 ## How alike layouts can be
 
 Each base has 32 fingerprints, which lead a statement to the bases that are like it. If more than
@@ -107,6 +119,7 @@ below cover that. Nothing is claimed about how long a reply takes.
 - That If-Match refuses a weak tag or a malformed list, and accepts a good one.
 - Sign-in, each route's role, and turning what's read into a reply, such as a download's headers or
   the administrators' reports.
+- What the log says, and that it holds no token, key or statement.
 - That a list is complete, and that its cursor and the other routes say nothing of other customers.
 - Finding similar files, when reviews happen, the quality of proposals, and withdrawing stale ones.
 - That conversions and deletions finish, and go on from their place after a restart.

@@ -35,7 +35,11 @@ fn main() {
   host = settings.host("HOST") else "127.0.0.1"
   port = settings.port("PORT") else 8080
   staff = access.StaffTokens.from_settings()
-  http_config = http.Config { max_body: 65_536, staff_role: access.admin_role }
+  http_config = http.Config {
+    max_body: 65_536,
+    staff_role: access.admin_role,
+    logged_params: ["customer", "date", "name"],
+  }
 
   // Only staff write, and a mailing or a purge may send millions of idempotency keys in a day.
   store_options = saved_state.Options { max_idempotency_keys_per_caller: system.no_limit }

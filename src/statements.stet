@@ -243,6 +243,11 @@ fn delete(admin: Admin, request: Request, customer: Name, date: Date, name: Name
     }
 
     deletion.delete(edit state, edit tx, key, statement)
+
+    // The server's own line shortens long names, and is also written for a repeat that does
+    // nothing.
+    hash = codec.hex(statement.original.sha256)
+    tx.log_after_commit("deleted {path_of(key)} etag {hash} caller {admin.id}")
     http.empty(204)
   })
 }
