@@ -158,6 +158,8 @@ pub fn State.family(self, id: Str) -> Family {
 
 // Returns a statement that an index has just listed.
 pub fn State.statement(self, key: Key) -> Statement {
+  claim @statements.row(key) == result
+
   @statements.get(key) else panic("a statement that's listed is there")
 }
 
