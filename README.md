@@ -45,9 +45,9 @@ A list takes `limit` and `cursor`, and returns `items` and `next`, which is the 
 
 ## The log
 
-It goes to standard error. Each write gets an `audit: attempt` line before it begins, which names
-the caller, and any customer, date and name in its path. That line shortens a long name, and doesn't
-mean that the write was done. A statement that really went also gets a line like this:
+It goes to standard error. Each write gets an `audit: attempt` entry before it begins, which names
+the caller, and any customer, date and name in its path. That shortens a long name, and doesn't mean
+that the write was done. A statement that really went also gets a line like this:
 
     deleted /customers/ann/statements/2027-01-31/checking.txt etag "8810ad58…" caller admin:root
 
@@ -116,7 +116,8 @@ below cover that. Nothing is claimed about how long a reply takes.
 
 **Only tested:**
 - Refusing an upload whose body is only part of a file, or is encoded.
-- That If-Match refuses a weak tag or a malformed list, and accepts a good one.
+- That an ETag is its statement's SHA-256, and that If-Match refuses a weak tag or a malformed list,
+  and accepts a good one.
 - Sign-in, each route's role, and turning what's read into a reply, such as a download's headers or
   the administrators' reports.
 - What the log says, and that it holds no token, key or statement.
@@ -130,6 +131,6 @@ full and failing disks, and races. test/largest.stet runs the built server on 8 
 test/long_mailing.stet on 100,100 uploads with idempotency keys, slow/shared_fonts.stet on 14 layouts
 that differ by 1%, and slow/million.stet on a million statements.
 
-In that run, on four cores, 20.2 GB of statements came to 239 MB of bases and differences, in a
+In the last, on four cores, 20.2 GB of statements came to 239 MB of bases and differences, in a
 data folder of about 650 MB. The server took 2,300 uploads a second, in about 110 MB of memory.
 Later runs took 1,700 to 5,900 a second, so the speed varies a good deal from run to run.

@@ -142,7 +142,7 @@ pub type State {
   pub families: Table<Text, Family, OnDisk, FamilyIndexes> = Table(),
   // each base's fingerprints
   pub sketches: Table<Text, List<u64>, OnDisk, SketchIndexes> = Table(),
-  // for the bases that have needed one
+  // many more of them, for the bases that have had to be told from lookalikes
   pub fine_sketches: Table<Text, List<u64>, OnDisk> = Table(),
   pub pages: Table<(Text, Int), List<u8>, OnDisk> = Table(),  // each family's base, in order
   pub proposals: Table<Text, Proposal, OnDisk, ProposalIndexes> = Table(),
