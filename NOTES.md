@@ -51,7 +51,8 @@ None.
   and when a conversion finishes. Deleting any of its statements brings on a review too, while a
   proposal is waiting to be accepted or another review is under way.
 - A base is proposed if it shrinks a sample's differences by a tenth, and is estimated to save more
-  than it costs. The estimate comes from a few dozen statements, so it's rough.
+  than it costs. The estimate comes from a few dozen statements, so it's rough, and drift that's
+  thinly spread may be found by one review and missed by the next.
 - A proposal needs an administrator's approval, so nothing is converted until one accepts it. Only
   the members of a deleted base move unasked.
 - A family has one open proposal. While it's waiting, every review estimates its candidate afresh,

@@ -36,7 +36,14 @@ fn main() {
   })
 
   report()
-  wait_until("drift is found", 1m, () => read("/proposals").at("items").items().count() == 1)
+
+  // While few of the lanes have reached the new layout, a review may miss it and withdraw a
+  // proposal.
+  wait_until("drift is found", 1m, () => {
+    statuses = read("/proposals").at("items").items().map(it => copy it.at("status").text())
+    statuses is ["proposed", ..] and statuses[1..].all(status => status == "canceled")
+  })
+
   newest = read("/proposals")
   id = newest.at("items").item(0).at("id").text()
   family = newest.at("items").item(0).at("family").text()
