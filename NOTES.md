@@ -1,7 +1,10 @@
 # Notes
 
 ## Open questions about the spec
-None.
+1. Does a dry run count as a running purge? For now it does: it gets 409 while another purge runs,
+   and makes others get 409.
+2. Should a purge stop if the administrator who ordered it loses their token? For now it goes on, and
+   any administrator can cancel it.
 
 ## Rules that must always hold
 1. I get back exactly the bytes that were uploaded, whichever range I ask for.
@@ -10,17 +13,24 @@ None.
 4. Deleting someone's statement never damages mine, even if it was my statement's base.
 5. A conversion that's interrupted loses nothing, and goes on from where it stopped.
 6. No other customer can see my statements.
-7. The savings that administrators see add up to what's stored.
-8. My statement stays until an administrator deletes it, and every later build can read it.
+7. The savings that administrators see add up to what's stored, during a purge too.
+8. My statement stays until an administrator deletes it, or orders a purge that covers it. No other
+   background work removes it, and every later build can read it.
 9. A deletion that names one version of a statement never removes another.
+10. A held statement is never removed, by any route or background work.
+11. A purge removes only expired statements that its order covers. Every other comes back byte for
+    byte, even if its base was purged.
+12. A retained statement is removed only as a correction that names its ETag.
+13. Customers and mailers see no sign of a hold.
 
 ## Other rules
 - "By range" means both bytes and dates: a download takes a Range header, and a customer's list
   takes a range of dates.
 - Administrators list and delete statements, but only the customer can download one. An
   administrator does issue the customers' keys, and so could use one.
-- A customer's id and a file's name have 1 to 128 letters, digits, dots, hyphens or underscores. A
-  path with any other gets 404, or 400 if it has a `%2F`, or a part that's just `.` or `..`.
+- A customer's id, a file's name and a hold's name have 1 to 128 letters, digits, dots, hyphens or
+  underscores. A path with any other gets 404, or 400 if it has a `%2F`, or a part that's just `.`
+  or `..`.
 - A customer needs no account before statements are uploaded for them. Nothing limits how much
   staff may upload, apart from the disk.
 - An upload's body is the whole file. One with a Content-Range gets 400, and one with a
@@ -31,10 +41,31 @@ None.
   stored at that moment. Otherwise it gets 412 and changes nothing, as it does if the header is
   empty, or any part of it is malformed. A weak tag never matches. A missing statement gets 404,
   whatever the header says.
+- A deletion's refusals come in this order: 404, 412, 409 `held`, 409 `retained`. None changes
+  anything.
+- A statement is retained through its own date plus the period's years, in UTC, and is expired from
+  the next day. In a year with no 29 February, the 28th is used. With no period, it's neither.
+- The period can be made longer or shorter, but not unset. Earlier builds' archives open with no
+  period and no holds.
+- A deletion is a correction if it has `?correction=true` and an If-Match that lists the ETag,
+  whether or not the statement is retained. With `*` or no If-Match, it's a plain deletion.
+- A hold covers its customer's statements in its inclusive range of dates, even those uploaded later.
+  A date that's left out or null leaves that end open. A held statement can still be converted, and
+  its base can still be deleted.
+- A purge covers the statements dated through its day that were there when it was ordered. One that's
+  uploaded afterward, even as a correction, is neither deleted nor counted.
+- A purge is refused with 409 unless a statement of its day would be expired, or while another runs.
+- A purge spares a statement that's held or retained when its turn comes, and that one waits for
+  another purge. Nothing is deleted merely because it expired or was released.
+- A purge goes on after a crash, and counts nothing twice. Canceling it is final, and can be
+  repeated. It affects families and proposals as any deletion does.
 - A write that repeats an Idempotency-Key within a day isn't done again, even if it's an upload
   whose statement has since been deleted.
-- The log names each deleted statement's customer, date and name, and the administrator. No line
-  holds a token, a customer's key or a statement's contents.
+- The log names each deleted statement's customer, date and name, and the administrator. It says
+  if that was a correction, and names any purge. No line holds a token, a customer's key or a
+  statement's contents.
+- The log says who set the period, or placed or released a hold, and what changed. Repeating a hold
+  changes nothing, and gets no such line.
 - Another customer's statements get 404, and a customer is never told how theirs are stored.
 - A download has the upload's Content-Type, except that HTML, CSS and scripts are sent as plain
   text, and a multipart or malformed type as application/octet-stream.
@@ -67,8 +98,8 @@ None.
   stored again. Until they all have been, the old family is listed with no representative.
 - A deleted base can't be fetched from the moment it's deleted. Its bytes go once the statements
   that depend on it have moved, which starts at once.
-- On a full disk, uploads get 507, and downloads and deletions go on. But deleting a shared base of
-  over about 600 KB may get 507, which harms nothing. It can go once there's room, or after its
-  members.
+- On a full disk, uploads get 507, and downloads, deletions and purges go on. But deleting a shared
+  base of over about 600 KB may get 507, which harms nothing. It can go once there's room, or after
+  its members.
 - Deleted bytes can stay in the store's files until it next merges them.
 - The sizes that administrators see count bases and differences, and not the store's own overhead.
