@@ -15,6 +15,7 @@ import ./deletion
 import ./families
 import ./privacy
 import ./proposals
+import ./retention
 import ./reviews
 import ./state { database }
 import ./statements
@@ -24,6 +25,7 @@ fn add_routes(edit router: http.Router<Text>) {
   statements.add_routes(edit router)
   families.add_routes(edit router)
   proposals.add_routes(edit router)
+  retention.add_routes(edit router)
   router.background(() => reviews.run())
   router.background(() => conversions.run())
   router.background(() => deletion.retire_families())

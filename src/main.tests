@@ -672,12 +672,19 @@ fn set_up(name: Str, person: TestClient) -> Customer {
   _ = admin().get(proposal)
   for command in ["accept", "pause", "cancel"] { _ = admin().post("{proposal}/{command}", "") }
   _ = admin().delete(path(name, "{name}-5.txt"))
+  _ = admin().put("/retention", `{"years": 7}`)
 
   Customer {
     people: [person],
     staff: [admin(), mailer()],
-    staff_only: ["/savings", "/families/*", "/proposals/*", "PUT POST DELETE /customers/*"],
-    refused: [(mailer(), "GET POST DELETE /* except /healthz")],
+    staff_only: [
+      "/savings",
+      "/families/*",
+      "/proposals/*",
+      "PUT POST DELETE /customers/*",
+      "/retention",
+    ],
+    refused: [(mailer(), "GET POST DELETE /* except /healthz"), (mailer(), "PUT /retention")],
   }
 }
 

@@ -24,3 +24,8 @@ pub fn path(owner: Str, name: Str = "checking.txt") -> Text {
 }
 
 pub fn upload(to: Str, file: [u8]) -> Reply { mailer().call_with_bytes("PUT", to, file) }
+
+pub fn set_years(years: Int) {
+  reply = admin().put("/retention", "\{\"years\": {years}}")
+  expect reply.status() == 200 and reply.int_at("years") == years
+}

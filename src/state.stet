@@ -135,6 +135,8 @@ pub ProposalIndexes is store.Indexes<Text, Proposal> {
   }
 }
 
+pub type Years = Int where 1 <= it <= 100
+
 pub type State {
   pub keys: Table<Text, CustomerKey, OnDisk, KeyIndexes> = Table(),  // by customer
   pub statements: Table<Key, Statement, OnDisk, StatementIndexes> = Table(),
@@ -147,6 +149,7 @@ pub type State {
   pub pages: Table<(Text, Int), List<u8>, OnDisk> = Table(),  // each family's base, in order
   pub proposals: Table<Text, Proposal, OnDisk, ProposalIndexes> = Table(),
   pub totals: Totals = Totals {},
+  pub retention: Years? = none,
 }
 
 pub State is store.Tables
@@ -225,6 +228,7 @@ pub State is saved_state.Stored {
       pages,
       proposals: _,
       totals,
+      retention,
     } = after
 
     originals_fixed = statements.all_changes(before.statements, (_, was, now) => {
@@ -237,6 +241,11 @@ pub State is saved_state.Stored {
     tx.guard_rule(
       "only an administrator's change removes a statement",
       none_removed or access.may_delete(tx),
+    )
+
+    tx.guard_rule(
+      "only an administrator changes what's protected",
+      retention == before.retention or access.may_delete(tx),
     )
 
     reads_back = statements.all_changes(before.statements, (key, _, _) => after.is_sound(key))

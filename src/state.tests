@@ -27,6 +27,12 @@ test "only an administrator's change removes a statement" {
   expect if role == access.admin_role { broken == "nothing" } else { broken.contains("removes") }
 }
 
+test "only an administrator changes what's protected" {
+  role = each(0, access.mailer_role, access.admin_role)
+  broken = broken_by(role, (state, _) => state.retention = 1)
+  expect if role == access.admin_role { broken == "nothing" } else { broken.contains("protected") }
+}
+
 test "whatever is saved reads back as it was uploaded" {
   expect broken_by((state, _) => {
     _ = state.deltas.update(key(1), delta => delta.steps[0].from += 1)

@@ -1,0 +1,29 @@
+// The retention period, and the routes by which administrators see and set it.
+import json { Json }
+import server/http { Request, Response }
+import server/verbs { Verbs }
+import ./access { Admin }
+import ./state { Years, database }
+
+pub fn add_routes(edit router: http.Router<Text>) {
+  router.read("GET /retention", show)
+  router.write("PUT /retention", set)
+}
+
+data PeriodView { years: Years? }
+PeriodView is Json { writes_null = true }
+
+fn show(_: Admin, request: Request) -> PeriodView {
+  database.read(request, state => PeriodView { years: state.retention })
+}
+
+data NewPeriod is Json { years: Years }
+
+fn set(admin: Admin, request: Request, period: NewPeriod) -> Response {
+  database.write(request, admin, (state, tx) => {
+    earlier = state.retention.map(years => "{years}") else "none"
+    state.retention = period.years
+    tx.log_after_commit("set retention years {period.years} was {earlier} caller {admin.id}")
+    http.json_of(200, PeriodView { years: period.years })
+  })
+}
