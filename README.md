@@ -32,7 +32,7 @@ PORT and DATA default to 127.0.0.1, 8080 and `data`. In another terminal:
 |-|-|-|
 | `PUT /customers/:customer/statements/:date/:name` | mailer, admin | Stores a file of up to 8 MiB. The same bytes again get 200, and others get 409 |
 | `GET` the same path | that customer | Downloads it. Takes Range, If-Range and If-None-Match |
-| `DELETE` the same path | admin | Deletes it. Takes If-Match, with the ETag, which is the list's `sha256` in double quotes |
+| `DELETE` the same path | admin | Deletes it. Takes If-Match, with the ETag, which is the list's `sha256` in double quotes. A retained one needs that ETag and `?correction=true` |
 | `GET /customers/:customer/statements?from=&through=` | that customer, admin | Lists statements between two dates, inclusive |
 | `POST`, `DELETE /customers/:customer/key` | admin | Issues the customer's key, in place of any other, or revokes it |
 | `GET /savings`, `/families`, `/families/:id` | admin | Shows the space saved, in all and by each family |

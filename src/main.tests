@@ -654,10 +654,13 @@ fn set_up(name: Str, person: TestClient) -> Customer {
   sender = mailer().with_header("content-type", "text/plain")
   seed = name.bytes.sum(byte => Int(byte))
 
+  _ = admin().put("/retention", `{"years": 7}`)
+  expired = "/customers/{name}/statements/2010-01-31"
+
   // Each customer has a family that drifts, and a statement in a family that they all share.
   for i in 0..6 {
     file = concat([samples.noise(seed, 400), samples.noise(seed + min(i, 1) + 1, 400), name])
-    _ = sender.call_with_bytes("PUT", path(name, "{name}-{i}.txt"), file)
+    _ = sender.call_with_bytes("PUT", "{expired}/{name}-{i}.txt", file)
   }
 
   families = admin().get("/families")
@@ -671,8 +674,7 @@ fn set_up(name: Str, person: TestClient) -> Customer {
   proposal = "/proposals/{admin().get("/proposals").text_at("items.0.id")}"
   _ = admin().get(proposal)
   for command in ["accept", "pause", "cancel"] { _ = admin().post("{proposal}/{command}", "") }
-  _ = admin().delete(path(name, "{name}-5.txt"))
-  _ = admin().put("/retention", `{"years": 7}`)
+  _ = admin().delete("{expired}/{name}-5.txt")
 
   Customer {
     people: [person],

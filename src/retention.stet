@@ -1,5 +1,6 @@
 // The retention period, and the routes by which administrators see and set it.
 import json { Json }
+import time { Date }
 import server/http { Request, Response }
 import server/verbs { Verbs }
 import ./access { Admin }
@@ -8,6 +9,15 @@ import ./state { Years, database }
 pub fn add_routes(edit router: http.Router<Text>) {
   router.read("GET /retention", show)
   router.write("PUT /retention", set)
+}
+
+// With no period, a statement is neither retained nor expired.
+pub type Standing = no_period | retained | expired
+
+pub fn standing(period: Years?, date: Date, now: Moment) -> Standing {
+  years = period else return :no_period
+  last_day = date.plus_months(12 * years) else return :retained  // That's after the year 9999.
+  if time.date(now) <= last_day { :retained } else { :expired }
 }
 
 data PeriodView { years: Years? }

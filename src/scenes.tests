@@ -1,4 +1,6 @@
 // Helpers for tests that run the real server on a simulated network, disk and clock.
+import codec
+import sha256
 import server/scenarios { Reply, TestClient, as_user }
 
 pub const settings = [
@@ -18,6 +20,8 @@ pub fn customer(name: Str) -> TestClient {
   bearer(name, admin().post("/customers/{name}/key", "").text_at("key"))
 }
 
+pub fn dated(owner: Str, date: Str) -> Text { "/customers/{owner}/statements/{date}/checking.txt" }
+
 // Returns the path of one of a customer's statements for January.
 pub fn path(owner: Str, name: Str = "checking.txt") -> Text {
   "/customers/{owner}/statements/2027-01-31/{name}"
@@ -28,4 +32,14 @@ pub fn upload(to: Str, file: [u8]) -> Reply { mailer().call_with_bytes("PUT", to
 pub fn set_years(years: Int) {
   reply = admin().put("/retention", "\{\"years\": {years}}")
   expect reply.status() == 200 and reply.int_at("years") == years
+}
+
+// Deletes a statement as a correction of this file.
+pub fn correct(target: Str, file: [u8]) -> Reply {
+  etag = "\"{codec.hex(sha256.sha256(file))}\""
+  admin().with_header("if-match", etag).delete("{target}?correction=true")
+}
+
+pub fn is_conflict(reply: Reply, code: Str) -> Bool {
+  reply.status() == 409 and reply.text_at("error") == code
 }

@@ -14,6 +14,7 @@ import ./deletion
 import ./fingerprints
 import ./if_match
 import ./listing { Listing, Paging }
+import ./retention
 import ./state { FileSize, Key, Name, Original, State, database, max_statement_size }
 
 pub fn add_routes(edit router: http.Router<Text>) {
@@ -222,7 +223,16 @@ fn version_of(original: Original) -> http.Version {
   http.Version { tag: codec.hex(original.sha256), size: original.size }
 }
 
-fn delete(admin: Admin, request: Request, customer: Name, date: Date, name: Name) -> Response {
+data DeletionOptions is http.Query { correction: Bool = false }
+
+fn delete(
+  admin: Admin,
+  request: Request,
+  customer: Name,
+  date: Date,
+  name: Name,
+  options: DeletionOptions,
+) -> Response {
   claim before deletion.delete(_, _, deleted, _) { deleted == (customer, date, name) }
 
   // A deletion that names one version of a statement never removes another.
@@ -242,12 +252,19 @@ fn delete(admin: Admin, request: Request, customer: Name, date: Date, name: Name
       fail error.new(412, code: "precondition_failed")
     }
 
-    deletion.delete(edit state, edit tx, key, statement)
+    is_correction = options.correction and condition is some(header) and header != "*"
+    if retention.standing(state.retention, date, tx.now) is :retained and not is_correction {
+      fail error.conflict("The statement's retention period hasn't ended.", code: "retained")
+    }
 
-    // The server's own line shortens long names, and is also written for a repeat that does
-    // nothing.
-    hash = codec.hex(statement.original.sha256)
-    tx.log_after_commit("deleted {path_of(key)} etag {hash} caller {admin.id}")
+    deletion.delete(edit state, edit tx, key, statement)
+    line = deleted_line(key, statement.original, admin.id)
+    tx.log_after_commit(if is_correction { "{line} as a correction" } else { line })
     http.empty(204)
   })
+}
+
+// The server's own line shortens long names, and is also written for a repeat that does nothing.
+pub fn deleted_line(key: Key, original: Original, caller: Str) -> LogLine {
+  "deleted {path_of(key)} etag {codec.hex(original.sha256)} caller {caller}"
 }
