@@ -40,6 +40,8 @@ PORT and DATA default to 127.0.0.1, 8080 and `data`. In another terminal:
 | `GET /proposals`, `/proposals/:id` | admin | Shows proposals, newest first, and how far their conversions have got |
 | `POST /proposals/:id/accept`, `/pause`, `/cancel` | admin | Starts or resumes a conversion, pauses it, or ends it |
 | `GET`, `PUT /retention` | admin | Shows the retention period, or sets it with `{"years": 7}`, from 1 to 100 |
+| `PUT`, `DELETE /customers/:customer/holds/:name` | admin | Places a legal hold, with optional `from` and `through` dates in a JSON object, or releases it. A repeat gets 200, and other dates get 409 |
+| `GET /holds` | admin | Lists the holds |
 | `GET /healthz` | anyone | Says that the server is up |
 
 A list takes `limit` and `cursor`, and returns `items` and `next`, which is the next page's cursor.

@@ -13,6 +13,7 @@ import ./conversions
 import ./customer_keys
 import ./deletion
 import ./families
+import ./holds
 import ./privacy
 import ./proposals
 import ./retention
@@ -26,6 +27,7 @@ fn add_routes(edit router: http.Router<Text>) {
   families.add_routes(edit router)
   proposals.add_routes(edit router)
   retention.add_routes(edit router)
+  holds.add_routes(edit router)
   router.background(() => reviews.run())
   router.background(() => conversions.run())
   router.background(() => deletion.retire_families())

@@ -655,6 +655,7 @@ fn set_up(name: Str, person: TestClient) -> Customer {
   seed = name.bytes.sum(byte => Int(byte))
 
   _ = admin().put("/retention", `{"years": 7}`)
+  _ = scenes.hold(name, "{name}-court", `{"from": "2027-01-01"}`)
   expired = "/customers/{name}/statements/2010-01-31"
 
   // Each customer has a family that drifts, and a statement in a family that they all share.
@@ -685,8 +686,12 @@ fn set_up(name: Str, person: TestClient) -> Customer {
       "/proposals/*",
       "PUT POST DELETE /customers/*",
       "/retention",
+      "/holds",
     ],
-    refused: [(mailer(), "GET POST DELETE /* except /healthz"), (mailer(), "PUT /retention")],
+    refused: [
+      (mailer(), "GET POST DELETE /* except /healthz"),
+      (mailer(), "PUT /retention /customers/:customer/holds/*"),
+    ],
   }
 }
 

@@ -43,3 +43,12 @@ pub fn correct(target: Str, file: [u8]) -> Reply {
 pub fn is_conflict(reply: Reply, code: Str) -> Bool {
   reply.status() == 409 and reply.text_at("error") == code
 }
+
+// Places a hold, and returns the reply's status.
+pub fn hold(owner: Str, name: Str, dates: Str = `{}`) -> Int {
+  admin().put("/customers/{owner}/holds/{name}", dates).status()
+}
+
+pub fn release_hold(owner: Str, name: Str) -> Int {
+  admin().delete("/customers/{owner}/holds/{name}").status()
+}

@@ -10,7 +10,7 @@ import ./delta { Delta }
 
 const name_bytes = ascii_set_where(c => c is 'a'..='z' | 'A'..='Z' | '0'..='9' | '-' | '_' | '.')
 
-// A customer's id, or a statement's file name.
+// A customer's id, a statement's file name, or a hold's name.
 pub type Name = Text where 1 <= it.size <= 128 and it.bytes.all(byte => name_bytes.has(byte))
 
 pub data CustomerKey { hash: [u8; 32] }
@@ -137,6 +137,9 @@ pub ProposalIndexes is store.Indexes<Text, Proposal> {
 
 pub type Years = Int where 1 <= it <= 100
 
+// A legal hold on one customer's statements. An end that has no date is open.
+pub data Hold { from: time.Date?, through: time.Date? }
+
 pub type State {
   pub keys: Table<Text, CustomerKey, OnDisk, KeyIndexes> = Table(),  // by customer
   pub statements: Table<Key, Statement, OnDisk, StatementIndexes> = Table(),
@@ -150,6 +153,7 @@ pub type State {
   pub proposals: Table<Text, Proposal, OnDisk, ProposalIndexes> = Table(),
   pub totals: Totals = Totals {},
   pub retention: Years? = none,
+  pub holds: Table<(Text, Text), Hold, OnDisk> = Table(),  // by customer and name
 }
 
 pub State is store.Tables
@@ -229,6 +233,7 @@ pub State is saved_state.Stored {
       proposals: _,
       totals,
       retention,
+      holds,
     } = after
 
     originals_fixed = statements.all_changes(before.statements, (_, was, now) => {
@@ -243,9 +248,11 @@ pub State is saved_state.Stored {
       none_removed or access.may_delete(tx),
     )
 
+    protection_fixed =
+      retention == before.retention and holds.all_changes(before.holds, (_, _, _) => false)
     tx.guard_rule(
       "only an administrator changes what's protected",
-      retention == before.retention or access.may_delete(tx),
+      protection_fixed or access.may_delete(tx),
     )
 
     reads_back = statements.all_changes(before.statements, (key, _, _) => after.is_sound(key))

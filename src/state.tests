@@ -29,8 +29,19 @@ test "only an administrator's change removes a statement" {
 
 test "only an administrator changes what's protected" {
   role = each(0, access.mailer_role, access.admin_role)
-  broken = broken_by(role, (state, _) => state.retention = 1)
-  expect if role == access.admin_role { broken == "nothing" } else { broken.contains("protected") }
+  for broken in [
+    broken_by(role, (state, _) => state.retention = 1),
+    broken_by(role, (state, _) => state.holds.put(("1", "court"), Hold {
+      from: none,
+      through: none,
+    })),
+  ] {
+    expect if role == access.admin_role {
+      broken == "nothing"
+    } else {
+      broken.contains("protected")
+    }
+  }
 }
 
 test "whatever is saved reads back as it was uploaded" {
