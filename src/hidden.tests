@@ -87,6 +87,16 @@ test "Bo's replies stay the same as others' statements come and go, and his own 
   })
 }
 
+test "neither Bo nor a mailer sees any sign of a hold" {
+  with_server(() => {
+    bo = customer("bo")
+    upload_months("bo", 1)
+    (at_first, repeated) = (seen_by(bo), upload(month("bo", 1), "other"))
+    expect scenes.hold("bo", "court") == 201
+    expect seen_by(bo) == at_first and upload(month("bo", 1), "other").body == repeated.body
+  })
+}
+
 test "another customer's cursor gives the first page of one's own list" {
   with_server(() => {
     for owner in ["b", "bo", "bob"] { upload_months(owner, 1) }

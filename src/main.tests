@@ -655,7 +655,7 @@ fn set_up(name: Str, person: TestClient) -> Customer {
   seed = name.bytes.sum(byte => Int(byte))
 
   _ = admin().put("/retention", `{"years": 7}`)
-  _ = scenes.hold(name, "{name}-court", `{"from": "2027-01-01"}`)
+  _ = scenes.hold(name, "{name}-court", `{"from": "2027-01-01", "through": "2027-12-31"}`)
   expired = "/customers/{name}/statements/2010-01-31"
 
   // Each customer has a family that drifts, and a statement in a family that they all share.

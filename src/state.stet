@@ -140,6 +140,10 @@ pub type Years = Int where 1 <= it <= 100
 // A legal hold on one customer's statements. An end that has no date is open.
 pub data Hold { from: time.Date?, through: time.Date? }
 
+pub fn Hold.covers(self, date: time.Date) -> Bool {
+  (@from else date) <= date and date <= (@through else date)
+}
+
 pub type State {
   pub keys: Table<Text, CustomerKey, OnDisk, KeyIndexes> = Table(),  // by customer
   pub statements: Table<Key, Statement, OnDisk, StatementIndexes> = Table(),
@@ -215,6 +219,10 @@ pub fn State.open_proposal_into(self, family: Str) -> (Text, Proposal)? {
   @proposals.find(it => it.open_into, family)
 }
 
+pub fn State.is_held(self, key: Key) -> Bool {
+  @holds.all().under(key.0).any(row => row.value().covers(key.1))
+}
+
 pub const database = saved_state.Database<State>.new()
 
 pub State is saved_state.Stored {
@@ -247,6 +255,12 @@ pub State is saved_state.Stored {
       "only an administrator's change removes a statement",
       none_removed or access.may_delete(tx),
     )
+
+    held_stay = statements.all_changes(before.statements, (key, _, now) => {
+      now is not none or not before.is_held(key)
+    })
+
+    tx.guard_rule("a held statement is never removed", held_stay)
 
     protection_fixed =
       retention == before.retention and holds.all_changes(before.holds, (_, _, _) => false)

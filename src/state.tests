@@ -27,6 +27,16 @@ test "only an administrator's change removes a statement" {
   expect if role == access.admin_role { broken == "nothing" } else { broken.contains("removes") }
 }
 
+test "a held statement is never removed, even along with its hold" {
+  var bench = benches.drifted(3, 0)
+  bench.change((state, _) => state.holds.put(("1", "court"), Hold { from: none, through: none }))
+  var after = copy bench.state
+  archive.leave(edit after, key(1), bench.statement(1))
+  if each(false, true) { after.holds.remove(("1", "court")) }
+  saved_state.run_rules(bench.state, after, edit bench.tx)
+  expect bench.tx.broken_rule is some(broken) and "{broken.text()}".contains("held")
+}
+
 test "only an administrator changes what's protected" {
   role = each(0, access.mailer_role, access.admin_role)
   for broken in [

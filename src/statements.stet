@@ -252,6 +252,10 @@ fn delete(
       fail error.new(412, code: "precondition_failed")
     }
 
+    if state.is_held(key) {
+      fail error.conflict("The statement is under a hold.", code: "held")
+    }
+
     is_correction = options.correction and condition is some(header) and header != "*"
     if retention.standing(state.retention, date, tx.now) is :retained and not is_correction {
       fail error.conflict("The statement's retention period hasn't ended.", code: "retained")
