@@ -46,7 +46,7 @@ pub fn sign_in(request: http.SignInRequest, staff: StaffTokens) -> auth.SignIn<T
   })
 }
 
-// Background work has no role, so it can't delete.
+// Background work has no role, so it removes only what an administrator's purge covers.
 pub fn may_delete(tx: Tx) -> Bool { tx.role == admin_role }
 
 // Only the customer may download a statement. Anyone else gets 404, as if it didn't exist.

@@ -9,16 +9,18 @@ import ./conversions
 import ./deletion
 import ./drift
 import ./fingerprints
+import ./purging
 import ./reviews
 import ./samples
-import ./state { Key, Original, State, Statement, Totals }
+import ./state { Key, Original, Purge, State, Statement, Totals }
 
 // `files` is the plain version of the archive, which keeps every file whole.
 pub data Bench { state: State, tx: Tx, files: Map<Int, List<u8>> }
 
-pub fn admin_tx() -> Tx {
-  saved_state.fake_tx("admin:root", Moment.epoch(), access.admin_role)
-}
+// By now, a bench's statements have expired if the period is seven years.
+pub const now = Date { year: 2040, month: 1, day: 1 }.start_of_day()
+
+pub fn admin_tx() -> Tx { saved_state.fake_tx("admin:root", now, access.admin_role) }
 
 pub fn Bench.new() -> Bench { Bench { state: State {}, tx: admin_tx(), files: Map() } }
 
@@ -41,7 +43,7 @@ pub fn original(file: [u8]) -> Original {
     size: file.size,
     sha256: sha256.sha256(file),
     media_type: "text/plain",
-    uploaded_at: Moment.epoch(),
+    uploaded_at: now,
   }
 }
 
@@ -64,7 +66,7 @@ pub fn Bench.plan(self, file: [u8]) -> archive.Plan {
 pub fn Bench.add(edit self, number: Int, file: [u8]) { @add_as_planned(number, file, @plan(file)) }
 
 pub fn Bench.add_as_planned(edit self, number: Int, file: [u8], plan: archive.Plan) {
-  uploaded = original(file)
+  uploaded = Original { ..original(file), earlier_purges: @state.purges.size() }
   @change((state, tx) => archive.add(edit state, edit tx, key(number), uploaded, file, plan))
   @files[number] = copy file
 }
@@ -89,12 +91,38 @@ pub fn Bench.command(edit self, proposal: Str, command: conversions.Command) {
   })
 }
 
+// Orders a purge through the date that every statement has, and returns its id.
+pub fn Bench.order_purge(edit self, dry_run: Bool) -> Text {
+  var id = ""
+  @change((state, tx) => {
+    id = purging.begin(edit state, edit tx, key(0).1, dry_run) catch _ { panic("it was refused") }
+  })
+
+  id
+}
+
+pub fn Bench.purge(self, id: Str) -> Purge { @state.purges.get(id) else panic("it was ordered") }
+
+// A purge's step has no role, so the rules decide what it may remove.
+pub fn Bench.purge_step(edit self, id: Str) {
+  var job = saved_state.fake_tx("", now, 0)
+  before = copy @state
+  purging.step(edit @state, edit @tx, id)
+  saved_state.run_rules(before, @state, edit job)
+  expect job.broken_rule is none
+
+  left = Set.of(@state.statements.all().keys())
+  @files.retain((number, _) => left.has(key(number)))
+}
+
 // Takes one step of the background work, or returns false if there's none left.
 pub fn Bench.step(edit self) -> Bool {
   if @state.families.all_by(it => it.retiring_at.index).keys() is [family, ..] {
     @change((state, tx) => deletion.step(edit state, edit tx, family))
   } else if @state.proposals.all_by(it => it.due.index).keys() is [proposal, ..] {
     @change((state, tx) => conversions.step(edit state, edit tx, proposal))
+  } else if @state.running_purge() is some((purge, _)) {
+    @purge_step(purge)
   } else {
     return false
   }

@@ -16,6 +16,7 @@ import ./families
 import ./holds
 import ./privacy
 import ./proposals
+import ./purging
 import ./retention
 import ./reviews
 import ./state { database }
@@ -31,6 +32,7 @@ fn add_routes(edit router: http.Router<Text>) {
   router.background(() => reviews.run())
   router.background(() => conversions.run())
   router.background(() => deletion.retire_families())
+  router.background(() => purging.run())
   router.health("/healthz", () => true)
 }
 

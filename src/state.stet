@@ -7,6 +7,7 @@ import ./archive
 import ./books
 import ./contents
 import ./delta { Delta }
+import ./retention
 
 const name_bytes = ascii_set_where(c => c is 'a'..='z' | 'A'..='Z' | '0'..='9' | '-' | '_' | '.')
 
@@ -28,7 +29,13 @@ pub type FileSize = Int where 0 <= it <= max_statement_size
 pub type Key = (Text, time.Date, Text)
 
 // What was uploaded, which never changes.
-pub data Original { size: FileSize, sha256: [u8; 32], media_type: Text, uploaded_at: Moment }
+pub data Original {
+  size: FileSize,
+  sha256: [u8; 32],
+  media_type: Text,
+  uploaded_at: Moment,
+  earlier_purges: Int = 0,  // how many had been ordered by then
+}
 
 // A family's representative is stored whole, as its base. The others have a row in `deltas`.
 pub type Form = base | delta(size: FileSize)
@@ -144,6 +151,36 @@ pub fn Hold.covers(self, date: time.Date) -> Bool {
   (@from else date) <= date and date <= (@through else date)
 }
 
+// What an administrator ordered, which never changes.
+pub data PurgeOrder { through: time.Date, dry_run: Bool, ordered_by: Text, earlier_purges: Int }
+
+// Times can tie, and a clock can be set back, so the count of purges says which came first.
+pub fn PurgeOrder.covers(self, key: Key, original: Original) -> Bool {
+  key.1 <= @through and original.earlier_purges <= @earlier_purges
+}
+
+pub type PurgeStatus = running | done | canceled
+
+// A dry run's `deleted` counts those that it would have deleted.
+pub data Purge {
+  order: PurgeOrder,
+  status: PurgeStatus = :running,
+  deleted: Int = 0,
+  spared: Int = 0,
+  last_key: Key? = none,  // how far it has got
+  due: Moment,
+}
+
+pub data PurgeIndexes { running: store.Index<Text>, due: store.Due }
+
+pub PurgeIndexes is store.Indexes<Text, Purge> {
+  fn add_keys(edit self, _id: Text, purge: Purge) {
+    if purge.status is not :running { return }
+    @running.add_unique("")  // They share one key, so only one can run.
+    @due.add(purge.due)
+  }
+}
+
 pub type State {
   pub keys: Table<Text, CustomerKey, OnDisk, KeyIndexes> = Table(),  // by customer
   pub statements: Table<Key, Statement, OnDisk, StatementIndexes> = Table(),
@@ -158,6 +195,7 @@ pub type State {
   pub totals: Totals = Totals {},
   pub retention: Years? = none,
   pub holds: Table<(Text, Text), Hold, OnDisk> = Table(),  // by customer and name
+  pub purges: Table<Text, Purge, OnDisk, PurgeIndexes> = Table(),
 }
 
 pub State is store.Tables
@@ -223,6 +261,8 @@ pub fn State.is_held(self, key: Key) -> Bool {
   @holds.all().under(key.0).any(row => row.value().covers(key.1))
 }
 
+pub fn State.running_purge(self) -> (Text, Purge)? { @purges.find(it => it.running, "") }
+
 pub const database = saved_state.Database<State>.new()
 
 pub State is saved_state.Stored {
@@ -240,8 +280,9 @@ pub State is saved_state.Stored {
       pages,
       proposals: _,
       totals,
-      retention,
+      retention: period,
       holds,
+      purges,
     } = after
 
     originals_fixed = statements.all_changes(before.statements, (_, was, now) => {
@@ -250,11 +291,36 @@ pub State is saved_state.Stored {
 
     tx.guard_rule("a statement is never replaced by another", originals_fixed)
 
-    none_removed = statements.all_changes(before.statements, (_, _, now) => now is not none)
+    only_purged = statements.all_changes(before.statements, (key, _, now) => {
+      now is not none or before.may_purge(key, tx.now)
+    })
+
     tx.guard_rule(
-      "only an administrator's change removes a statement",
-      none_removed or access.may_delete(tx),
+      "only an administrator's change, or a purge that covers it, removes a statement",
+      only_purged or access.may_delete(tx),
     )
+
+    // So no other background work can remove a statement, even one that a purge covers.
+    purged = purges.total_change(before.purges, it => if it.order.dry_run { 0 } else { it.deleted })
+    tx.guard_rule(
+      "a purge counts just the statements that go",
+      purged == max(before.totals.statements - totals.statements, 0) or access.may_delete(tx),
+    )
+
+    orders_fixed = purges.all_changes(before.purges, (_, was, now) => match (was, now) {
+      (_, none) => false
+      (none, some(new)) =>
+        access.may_delete(tx) and new.order.earlier_purges == before.purges.size()
+      (some(earlier), some(later)) => earlier.status is :running and later.order == earlier.order
+    })
+
+    tx.guard_rule("a purge is as an administrator ordered it, and stays as it ended", orders_fixed)
+
+    uploads_marked = statements.all_changes(before.statements, (_, was, now) => {
+      was is not none or now?.original.earlier_purges == purges.size()
+    })
+
+    tx.guard_rule("no purge covers a later upload", uploads_marked)
 
     held_stay = statements.all_changes(before.statements, (key, _, now) => {
       now is not none or not before.is_held(key)
@@ -263,7 +329,7 @@ pub State is saved_state.Stored {
     tx.guard_rule("a held statement is never removed", held_stay)
 
     protection_fixed =
-      retention == before.retention and holds.all_changes(before.holds, (_, _, _) => false)
+      period == before.retention and holds.all_changes(before.holds, (_, _, _) => false)
     tx.guard_rule(
       "only an administrator changes what's protected",
       protection_fixed or access.may_delete(tx),
@@ -305,7 +371,7 @@ pub State is saved_state.Stored {
       proved require if books.are_right(before) { books.are_right(after) }
 
       // This doesn't call `access.may_delete`, or a slip there would change the rule with the code.
-      proved require if books.are_right(before) { none_removed or tx.role == access.admin_role }
+      proved require if books.are_right(before) { only_purged or tx.role == access.admin_role }
       proved require if books.are_right(before) {
         every key: Key {
           before.statements.row(key) is none
@@ -315,6 +381,13 @@ pub State is saved_state.Stored {
       }
     }
   }
+}
+
+fn State.may_purge(self, key: Key, now: Moment) -> Bool {
+  (_, purge) = @running_purge() else return false
+  not purge.order.dry_run
+    and purge.order.covers(key, @statement(key).original)
+    and retention.standing(@retention, key.1, now) is :expired
 }
 
 // Returns whether what's saved under this key has its recorded size, and rebuilds the upload.

@@ -27,6 +27,91 @@ test "only an administrator's change removes a statement" {
   expect if role == access.admin_role { broken == "nothing" } else { broken.contains("removes") }
 }
 
+// Orders a purge of a family of three, lets `prepare` alter that, and then makes a background edit.
+// Returns the rule that the edit breaks.
+fn broken_in_purge(prepare: fn(edit State, Str), make_edit: fn(edit State, Str)) -> Text {
+  var bench = benches.drifted(3, 0)
+  bench.state.retention = 7
+  id = bench.order_purge(dry_run: false)
+  prepare(edit bench.state, id)
+  var after = copy bench.state
+  make_edit(edit after, id)
+  var tx = saved_state.fake_tx("", benches.now, 0)
+  saved_state.run_rules(bench.state, after, edit tx)
+  if tx.broken_rule is some(broken) { "{broken.text()}" } else { "nothing" }
+}
+
+fn State.edit_purge(edit self, id: Str, make_edit: fn(edit Purge)) {
+  _ = @purges.update(id, purge => make_edit(edit purge))
+}
+
+fn State.purge_one(edit self, id: Str) {
+  archive.leave(edit self, key(1), @statement(key(1)))
+  @edit_purge(id, purge => purge.deleted += 1)
+}
+
+type Misfit = nothing | dry_run | earlier_date | earlier_order | canceled | retained | no_period
+
+test "a purge removes only expired statements that its order covers" {
+  misfit = each(Misfit.all)
+  broken = broken_in_purge(
+    (state, id) => match misfit {
+      :nothing => {}
+      :dry_run => state.edit_purge(id, purge => purge.order.dry_run = true)
+      :earlier_date => state.edit_purge(id, purge => purge.order.through.day = 30)
+      :earlier_order => state.edit_purge(id, purge => purge.order.earlier_purges = -1)
+      :canceled => state.edit_purge(id, purge => purge.status = :canceled)
+      :retained => state.retention = 13
+      :no_period => state.retention = none
+    },
+    (state, id) => state.purge_one(id),
+  )
+
+  expect if misfit is :nothing { broken == "nothing" } else { broken.contains("removes") }
+}
+
+test "a purge counts just the statements that go" {
+  expect broken_in_purge(
+    (_, _) => {},
+    (state, _) => { archive.leave(edit state, key(1), state.statement(key(1))) },
+  ).contains("counts just")
+
+  expect broken_in_purge(
+    (_, _) => {},
+    (state, id) => { state.edit_purge(id, purge => purge.deleted += 1) },
+  ).contains("counts just")
+}
+
+test "a purge is as an administrator ordered it, and stays as it ended" {
+  expect broken_in_purge((_, _) => {}, (state, id) => state.purges.remove(id)).contains("ordered")
+  expect broken_in_purge(
+    (_, _) => {},
+    (state, id) => { state.edit_purge(id, purge => purge.order.through.year += 1) },
+  ).contains("ordered")
+
+  expect broken_in_purge(
+    (state, id) => state.edit_purge(id, purge => purge.status = :canceled),
+    (state, id) => state.edit_purge(id, purge => purge.status = :running),
+  ).contains("ordered")
+
+  for (role, earlier_purges) in [(0, 0), (access.admin_role, 1)] {
+    order = PurgeOrder { through: key(0).1, dry_run: false, ordered_by: "", earlier_purges }
+    expect broken_by(role, (state, _) => {
+      state.purges.put("new", Purge { order, due: benches.now })
+    }).contains("ordered")
+  }
+}
+
+test "no purge covers a later upload" {
+  var bench = Bench()
+  bench.state.retention = 7
+  _ = bench.order_purge(dry_run: false)
+  var after = copy bench.state
+  archive.add(edit after, edit bench.tx, key(0), benches.original("new"), "new", bench.plan("new"))
+  saved_state.run_rules(bench.state, after, edit bench.tx)
+  expect bench.tx.broken_rule is some(broken) and "{broken.text()}".contains("later upload")
+}
+
 test "a held statement is never removed, even along with its hold" {
   var bench = benches.drifted(3, 0)
   bench.change((state, _) => state.holds.put(("1", "court"), Hold { from: none, through: none }))

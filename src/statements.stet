@@ -105,7 +105,14 @@ fn upload(
       return http.json_of(200, view(key, stored.original))
     }
 
-    original = Original { size, sha256: hash, media_type, uploaded_at: tx.now }
+    original = Original {
+      size,
+      sha256: hash,
+      media_type,
+      uploaded_at: tx.now,
+      earlier_purges: state.purges.size(),
+    }
+
     archive.add(edit state, edit tx, key, original, file, plan)
     http.json_of(201, view(key, original))
   })

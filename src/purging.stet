@@ -1,0 +1,83 @@
+// Carries out a purge. It walks the statements in the order of their keys, which moving between
+// families doesn't change, so each one has a single turn.
+import error
+import time { Date }
+import server/jobs
+import server/saved_state { Tx }
+import ./deletion
+import ./retention
+import ./state { Key, Purge, PurgeOrder, State, database }
+import ./statements
+import ./steps
+
+// Returns the new purge's id.
+pub fn begin(edit state: State, edit tx: Tx, through: Date, dry_run: Bool) -> Text {
+  if retention.standing(state.retention, through, tx.now) is not :expired {
+    fail error.conflict("A statement of that date wouldn't be expired.", code: "not_expired")
+  }
+
+  if state.running_purge() is not none {
+    fail error.conflict("Another purge is running.", code: "purge_running")
+  }
+
+  id = tx.new_id()
+  order = PurgeOrder {
+    through,
+    dry_run,
+    ordered_by: tx.user_id,
+    earlier_purges: state.purges.size(),
+  }
+
+  state.purges.insert(id, Purge { order, due: tx.now })
+  id
+}
+
+pub fn run() {
+  jobs.when_due(database, state => state.purges.times(it => it.due), step)
+}
+
+pub fn step(edit state: State, edit tx: Tx, id: Str) {
+  var purge = state.purges.get(id) else panic("a row that's due is there")
+  if purge.status is not :running { panic("a purge that's due is running") }
+
+  batch = state.statements.all().after(purge.last_key).limit(steps.max_statements).keys()
+  var work = 0
+  for key in batch {
+    work += take_turn(edit state, edit tx, id, edit purge, key)
+    purge.last_key = key
+    if work >= steps.max_bytes { break }
+  }
+
+  if batch.is_empty() { purge.status = :done }
+  purge.due = steps.next_time(purge.due, tx.now)
+  state.purges.put(id, purge)
+}
+
+// Deletes the statement, spares it or passes it by. Returns the most bytes that this may have read.
+fn take_turn(edit state: State, edit tx: Tx, id: Str, edit purge: Purge, key: Key) -> Int {
+  statement = state.statement(key)
+  if not purge.order.covers(key, statement.original) { return 0 }
+
+  if state.is_held(key) or retention.standing(state.retention, key.1, tx.now) is not :expired {
+    purge.spared += 1
+    return 0
+  }
+
+  purge.deleted += 1
+  if purge.order.dry_run { return 0 }
+
+  // A base's successor may be any of the members, and a family's last member frees its base.
+  family = state.family(statement.family)
+  work = if statement.form is :base {
+    family.original_bytes
+  } else if family.members == 1 {
+    family.stored_bytes()
+  } else {
+    statement.stored_size()
+  }
+
+  deletion.delete(edit state, edit tx, key, statement)
+  line = statements.deleted_line(key, statement.original, purge.order.ordered_by)
+  tx.log_after_commit("{line} purge {id}")
+  work
+}

@@ -1,0 +1,62 @@
+import ./benches { Bench }
+import ./samples
+import ./state { Hold }
+
+// Returns an archive of one family, whose statements have all expired.
+fn expired_family(count: Int) -> Bench {
+  var bench = benches.drifted(count, 0)
+  bench.change((state, _) => state.retention = 7)
+  bench
+}
+
+fn Bench.finish(edit self, id: Str) -> (Int, Int) {
+  @settle()
+  purge = @purge(id)
+  expect purge.status is :done
+  (purge.deleted, purge.spared)
+}
+
+fn Bench.hold(edit self, number: Int) {
+  @change((state, _) => state.holds.put(("{number}", "court"), Hold { from: none, through: none }))
+}
+
+test "a purge deletes in steps, and the rest are intact at each of them" {
+  var bench = expired_family(150)
+  for number in [7, 140] { bench.hold(number) }
+  id = bench.order_purge(dry_run: false)
+  expect bench.step() and 0 < bench.purge(id).deleted <= steps.max_statements
+  while bench.step() { bench.expect_intact() }
+  expect bench.finish(id) == (148, 2) and bench.files.keys().sorted() == [7, 140]
+}
+
+test "a dry run counts the same way, and deletes nothing" {
+  var bench = expired_family(150)
+  bench.hold(7)
+  expect bench.finish(bench.order_purge(dry_run: true)) == (149, 1) and bench.files.size == 150
+}
+
+test "a longer period protects whatever is left" {
+  var bench = expired_family(150)
+  id = bench.order_purge(dry_run: false)
+  expect bench.step()
+  left = bench.files.size
+  bench.change((state, _) => state.retention = 100)
+  expect bench.finish(id) == (150 - left, left) and bench.files.size == left
+}
+
+// Every change here has the same time, so an upload's time couldn't tell these apart.
+test "a purge leaves what's uploaded after its order, and the next one takes it" {
+  var bench = expired_family(3)
+  id = bench.order_purge(dry_run: false)
+  bench.delete(1)
+  for number in [1, 9] { bench.add(number, samples.statement(1, 9)) }
+  expect bench.finish(id) == (2, 0) and bench.files.keys().sorted() == [1, 9]
+  expect bench.finish(bench.order_purge(dry_run: false)) == (2, 0)
+}
+
+test "a step deletes fewer statements if they're large" {
+  var bench = expired_family(0)
+  for i in 0..4 { bench.add(i, samples.noise(i, 3 << 20)) }
+  id = bench.order_purge(dry_run: false)
+  expect bench.step() and bench.purge(id).deleted == 3
+}
