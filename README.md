@@ -42,6 +42,8 @@ PORT and DATA default to 127.0.0.1, 8080 and `data`. In another terminal:
 | `GET`, `PUT /retention` | admin | Shows the retention period, or sets it with `{"years": 7}`, from 1 to 100 |
 | `PUT`, `DELETE /customers/:customer/holds/:name` | admin | Places a legal hold, with optional `from` and `through` dates in a JSON object, or releases it. A repeat gets 200, and other dates get 409 |
 | `GET /holds` | admin | Lists the holds |
+| `POST /purges` | admin | Orders a purge of every customer's statements `{"through": "2018-12-31"}`, which has to have expired. It spares what's held or retained. With `"dry_run": true`, it only counts |
+| `GET /purges`, `/purges/:id` | admin | Shows purges, newest first, and how many each has deleted and spared |
 | `GET /healthz` | anyone | Says that the server is up |
 
 A list takes `limit` and `cursor`, and returns `items` and `next`, which is the next page's cursor.

@@ -46,6 +46,9 @@ pub fn sign_in(request: http.SignInRequest, staff: StaffTokens) -> auth.SignIn<T
   })
 }
 
+// Returns the name that an administrator has in ADMIN_TOKENS.
+pub fn admin_name(id: Str) -> Str { id.trim_prefix("admin:") }
+
 // Background work has no role, so it removes only what an administrator's purge covers.
 pub fn may_delete(tx: Tx) -> Bool { tx.role == admin_role }
 

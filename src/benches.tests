@@ -95,7 +95,7 @@ pub fn Bench.command(edit self, proposal: Str, command: conversions.Command) {
 pub fn Bench.order_purge(edit self, dry_run: Bool) -> Text {
   var id = ""
   @change((state, tx) => {
-    id = purging.begin(edit state, edit tx, key(0).1, dry_run) catch _ { panic("it was refused") }
+    id = purging.begin(edit state, edit tx, key(0).1, dry_run).0 catch _ { panic("it was refused") }
   })
 
   id

@@ -16,6 +16,7 @@ import ./families
 import ./holds
 import ./privacy
 import ./proposals
+import ./purges
 import ./purging
 import ./retention
 import ./reviews
@@ -29,6 +30,7 @@ fn add_routes(edit router: http.Router<Text>) {
   proposals.add_routes(edit router)
   retention.add_routes(edit router)
   holds.add_routes(edit router)
+  purges.add_routes(edit router)
   router.background(() => reviews.run())
   router.background(() => conversions.run())
   router.background(() => deletion.retire_families())

@@ -656,6 +656,7 @@ fn set_up(name: Str, person: TestClient) -> Customer {
 
   _ = admin().put("/retention", `{"years": 7}`)
   _ = scenes.hold(name, "{name}-court", `{"from": "2027-01-01", "through": "2027-12-31"}`)
+  _ = admin().get("/purges/{admin().get("/purges").text_at("items.0.id")}")
   expired = "/customers/{name}/statements/2010-01-31"
 
   // Each customer has a family that drifts, and a statement in a family that they all share.
@@ -687,6 +688,7 @@ fn set_up(name: Str, person: TestClient) -> Customer {
       "PUT POST DELETE /customers/*",
       "/retention",
       "/holds",
+      "/purges/*",
     ],
     refused: [
       (mailer(), "GET POST DELETE /* except /healthz"),
@@ -695,15 +697,32 @@ fn set_up(name: Str, person: TestClient) -> Customer {
   }
 }
 
+// A purge belongs to no customer, so the first is ordered before they're set up.
+fn with_a_purge(scene: fn()) {
+  with_server(() => {
+    scenes.set_years(7)
+    _ = admin().post("/purges", `{"through": "2009-12-31"}`)
+    wait(1s)
+    scene()
+  })
+}
+
+// Given all of the routes at once, access_test doesn't run, and says that every route treats a
+// customer as a guest. So these two tests share them.
 test "each route keeps customers apart" with scenarios {
   set_time_limit(5m)
-  access_test.run(with_server, set_up_customer)
+  access_test.run(with_a_purge, set_up_customer, [:untested("/purges/*")])
+}
+
+test "the routes for purges keep customers apart too" with scenarios {
+  set_time_limit(5m)
+  access_test.run(with_a_purge, set_up_customer, [:untested("/customers/:customer/key")])
 }
 
 // The search replays its set-up's requests, and a second request for a key would end the first. So
 // the keys are issued beforehand, and handed over in files.
 fn with_keys(scene: fn()) {
-  with_server(() => {
+  with_a_purge(() => {
     for name in access_test.names {
       write_file("{name}.key", admin().post("/customers/{name}/key", "").text_at("key"))
     }
@@ -713,6 +732,8 @@ fn with_keys(scene: fn()) {
 }
 
 fn set_up_with_key(name: Str) -> Customer {
+  _ = upload("/customers/{name}/statements/2009-01-31/{name}.txt", name)
+  _ = admin().post("/purges", `{"through": "2009-12-31", "dry_run": false}`)
   set_up(name, scenes.bearer(name, read_file("{name}.key") else panic("no key was issued")))
 }
 

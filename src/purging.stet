@@ -10,8 +10,8 @@ import ./state { Key, Purge, PurgeOrder, State, database }
 import ./statements
 import ./steps
 
-// Returns the new purge's id.
-pub fn begin(edit state: State, edit tx: Tx, through: Date, dry_run: Bool) -> Text {
+// Returns the new purge, and its id.
+pub fn begin(edit state: State, edit tx: Tx, through: Date, dry_run: Bool) -> (Text, Purge) {
   if retention.standing(state.retention, through, tx.now) is not :expired {
     fail error.conflict("A statement of that date wouldn't be expired.", code: "not_expired")
   }
@@ -28,8 +28,9 @@ pub fn begin(edit state: State, edit tx: Tx, through: Date, dry_run: Bool) -> Te
     earlier_purges: state.purges.size(),
   }
 
-  state.purges.insert(id, Purge { order, due: tx.now })
-  id
+  purge = Purge { order, due: tx.now }
+  state.purges.insert(id, purge)
+  (id, purge)
 }
 
 pub fn run() {

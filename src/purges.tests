@@ -1,0 +1,154 @@
+import server/scenarios { Reply, becomes_true, move_clock, wait }
+import ./main
+import ./samples
+import ./scenes {
+  admin, customer, dated, hold, is_conflict, mailer, release_hold, set_years, upload,
+}
+
+with scenarios
+
+fn with_server(scene: fn()) { scenarios.run(main.main, settings: scenes.settings, scene) }
+
+const through_2010 = `{"through": "2010-12-31"}`
+
+// Orders a purge, and returns its path.
+fn order_purge(body: Str = through_2010) -> Text {
+  reply = admin().post("/purges", body)
+  expect reply.status() == 202 and reply.text_at("status") == "running"
+  "/purges/{reply.text_at("id")}"
+}
+
+// Waits for a purge to be done, and returns how many it deleted and spared.
+fn finish(purge: Str) -> (Int, Int) {
+  expect becomes_true(5m, () => admin().get(purge).text_at("status") == "done")
+  done = admin().get(purge)
+  (done.int_at("deleted"), done.int_at("spared"))
+}
+
+fn statement_count() -> Int { admin().get("/savings").int_at("statements") }
+
+test "a purge is refused unless a statement of its date would be expired" {
+  with_server(() => {
+    expect is_conflict(admin().post("/purges", through_2010), "not_expired")
+
+    set_years(7)
+    move_clock(-24h * 51)  // from 2027-03-01 to 2027-01-09
+    for body in [
+      `{"through": "2020-01-09"}`,
+      `{"through": "2020-01-09", "dry_run": true}`,
+      `{"through": "9999-12-31"}`,
+    ] {
+      expect is_conflict(admin().post("/purges", body), "not_expired")
+    }
+
+    for date in ["2020-01-08", "2020-01-09", "9999-12-31"] { _ = upload(dated("ann", date), "x") }
+    expect finish(order_purge(`{"through": "2020-01-08"}`)) == (1, 0)
+    for date in ["2020-01-09", "9999-12-31"] {
+      expect is_conflict(admin().delete(dated("ann", date)), "retained")
+    }
+  })
+}
+
+test "a purge needs an administrator, and a well-formed order" {
+  with_server(() => {
+    set_years(7)
+    for body in [
+      `{"through": "2010-12-31", "dryrun": true}`,
+      `{"through": "2010-12-31", "dry_run": "true"}`,
+      `{"through": "2010-12-31", "dry_run": null}`,
+      `{"through": "2010-12-31", "dry_run": true, "dry_run": false}`,
+      `{"through": "2010-12-32"}`,
+      `{}`,
+      "",
+    ] {
+      expect admin().post("/purges", body).status() == 400
+    }
+
+    purge = order_purge()
+    for other in [mailer(), customer("ann")] {
+      expect other.post("/purges", through_2010).status() == 403
+      expect other.get("/purges").status() == 403 and other.get(purge).status() == 403
+    }
+
+    expect admin().get("/purges").int_at("items.size") == 1
+    expect admin().get("/purges/unknown").status() == 404
+  })
+}
+
+test "purges are listed newest first, in pages" {
+  with_server(() => {
+    set_years(7)
+    older = order_purge()
+    _ = finish(older)
+    newer = order_purge(`{"through": "2009-06-30", "dry_run": true}`)
+    _ = finish(newer)
+
+    first = admin().get("/purges?limit=1")
+    second = admin().get("/purges?limit=1&cursor={first.text_at("next")}")
+    expect first.json_at("items.0")
+      == json.object()
+        .put("id", newer.trim_prefix("/purges/"))
+        .put("through", "2009-06-30")
+        .put("dry_run", true)
+        .put("ordered_by", "root")
+        .put("status", "done")
+        .put("deleted", 0)
+        .put("spared", 0)
+        .finish()
+
+    expect second.json_at("items.0") == admin().get(older).body and second.json_at("next") == "null"
+  })
+}
+
+// Ann's first is the base of all nine, and Bo's are held. Returns each one's owner, path and file.
+fn upload_nine() -> List<(Text, Text, List<u8>)> {
+  set_years(7)
+  var uploads = List<(Text, Text, List<u8>)>()
+  for owner in ["ann", "bo", "cy"] {
+    for date in ["2010-01-31", "2010-12-31", "2011-01-01"] {
+      file = samples.statement(1, uploads.size)
+      expect upload(dated(owner, date), file).status() == 201
+      uploads.push((owner, dated(owner, date), file))
+    }
+  }
+
+  expect admin().get("/families").int_at("items.0.statements") == 9 and hold("bo", "all") == 201
+  uploads
+}
+
+test "a purge deletes what its dry run counted, and spares what's held" {
+  with_server(() => {
+    uploads = upload_nine()
+    (savings, since) = (admin().get("/savings").body, scenarios.checkpoint())
+    expect finish(order_purge(`{"through": "2010-12-31", "dry_run": true}`)) == (4, 2)
+    expect admin().get("/savings").body == savings and not since.was_logged("deleted")
+
+    etags = uploads.map(((owner, target, _)) => customer(owner).get(target).header("etag"))
+    purge = order_purge()
+    expect finish(purge) == (4, 2) and statement_count() == 5
+
+    lines = since.log_lines().filter(line => line.contains("deleted"))
+    expect lines.size == 4
+    for i, (owner, target, file) in uploads {
+      if owner == "bo" or target.contains("2011") {
+        expect customer(owner).get(target).bytes() == file
+      } else {
+        id = purge.trim_prefix("/purges/")
+        expect lines.has("deleted {target} etag {etags[i]} caller admin:root purge {id}")
+        expect customer(owner).get(target).status() == 404
+      }
+    }
+  })
+}
+
+test "what was spared, or uploaded later, waits for another purge" {
+  with_server(() => {
+    _ = upload_nine()
+    expect finish(order_purge()) == (4, 2)
+    expect release_hold("bo", "all") == 204
+    expect upload(dated("ann", "2010-06-30"), samples.statement(1, 9)).status() == 201
+    wait(1h)
+    expect statement_count() == 6
+    expect finish(order_purge()) == (3, 0) and statement_count() == 3
+  })
+}
