@@ -44,6 +44,7 @@ PORT and DATA default to 127.0.0.1, 8080 and `data`. In another terminal:
 | `GET /holds` | admin | Lists the holds |
 | `POST /purges` | admin | Orders a purge of every customer's statements `{"through": "2018-12-31"}`, which has to have expired. It spares what's held or retained. With `"dry_run": true`, it only counts |
 | `GET /purges`, `/purges/:id` | admin | Shows purges, newest first, and how many each has deleted and spared |
+| `POST /purges/:id/cancel` | admin | Stops a purge for good. One that's done gets 409 |
 | `GET /healthz` | anyone | Says that the server is up |
 
 A list takes `limit` and `cursor`, and returns `items` and `next`, which is the next page's cursor.

@@ -701,8 +701,10 @@ fn set_up(name: Str, person: TestClient) -> Customer {
 fn with_a_purge(scene: fn()) {
   with_server(() => {
     scenes.set_years(7)
-    _ = admin().post("/purges", `{"through": "2009-12-31"}`)
-    wait(1s)
+    scenarios.set_disk_fault(:slow(200ms))  // so that it's still running
+    id = admin().post("/purges", `{"through": "2009-12-31"}`).text_at("id")
+    _ = admin().post("/purges/{id}/cancel", "")
+    scenarios.set_disk_fault(:ok)
     scene()
   })
 }

@@ -13,6 +13,7 @@ pub fn add_routes(edit router: http.Router<Text>) {
   router.read("GET /purges", list)
   router.read("GET /purges/:id", show)
   router.write("POST /purges", order)
+  router.write("POST /purges/:id/cancel", cancel)
 }
 
 data PurgeView is Json {
@@ -55,5 +56,21 @@ fn order(admin: Admin, request: Request, new: NewPurge) -> Response {
   database.write(request, admin, (state, tx) => {
     (id, purge) = purging.begin(edit state, edit tx, new.through, new.dry_run)
     http.json_of(202, view(id, purge))
+  })
+}
+
+fn cancel(admin: Admin, request: Request, id: Str) -> Response {
+  database.write(request, admin, (state, _) => {
+    var purge = error.found(state.purges.get(id))
+    if purge.status is :done {
+      fail error.conflict("The purge is done.", code: "wrong_status")
+    }
+
+    if purge.status is :running {
+      purge.status = :canceled
+      state.purges.put(id, purge)
+    }
+
+    http.json_of(200, view(id, purge))
   })
 }

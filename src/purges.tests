@@ -1,8 +1,8 @@
-import server/scenarios { Reply, becomes_true, move_clock, wait }
+import server/scenarios { Reply, becomes_true, move_clock, set_disk_fault, wait }
 import ./main
 import ./samples
 import ./scenes {
-  admin, customer, dated, hold, is_conflict, mailer, release_hold, set_years, upload,
+  Stop, restart, admin, customer, dated, hold, is_conflict, mailer, release_hold, set_years, upload,
 }
 
 with scenarios
@@ -68,10 +68,12 @@ test "a purge needs an administrator, and a well-formed order" {
     for other in [mailer(), customer("ann")] {
       expect other.post("/purges", through_2010).status() == 403
       expect other.get("/purges").status() == 403 and other.get(purge).status() == 403
+      expect other.post("{purge}/cancel", "").status() == 403
     }
 
     expect admin().get("/purges").int_at("items.size") == 1
     expect admin().get("/purges/unknown").status() == 404
+    expect admin().post("/purges/unknown/cancel", "").status() == 404
   })
 }
 
@@ -149,6 +151,54 @@ test "what was spared, or uploaded later, waits for another purge" {
     expect upload(dated("ann", "2010-06-30"), samples.statement(1, 9)).status() == 201
     wait(1h)
     expect statement_count() == 6
-    expect finish(order_purge()) == (3, 0) and statement_count() == 3
+    purge = order_purge()
+    expect finish(purge) == (3, 0) and statement_count() == 3
+    expect is_conflict(admin().post("{purge}/cancel", ""), "wrong_status")
+  })
+}
+
+fn owner(number: Int) -> Text { "c{number.zero_pad(3)}" }
+
+fn file_of(owner: Str, date: Str) -> List<u8> { concat([samples.noise(0, 200), owner, date]) }
+
+fn upload_for(owner: Str, date: Str) {
+  expect upload(dated(owner, date), file_of(owner, date)).status() == 201
+}
+
+fn is_intact(owner: Str, date: Str) -> Bool {
+  customer(owner).get(dated(owner, date)).bytes() == file_of(owner, date)
+}
+
+// Gives each customer a statement of 2010 and one of 2011, all in one family.
+fn upload_two_years(customers: Int) {
+  set_years(7)
+  for i in 0..customers {
+    for date in ["2010-01-31", "2011-01-31"] { upload_for(owner(i), date) }
+  }
+}
+
+// Returns the path of a purge that's partway through. Its steps have to wait for a slow disk.
+fn begin_slow_purge() -> Text {
+  set_disk_fault(:slow(200ms))
+  purge = order_purge()
+  expect becomes_true(1m, () => admin().get(purge).int_at("deleted") > 0)
+  purge
+}
+
+test "a canceled purge deletes nothing more, even after a restart" {
+  stop = each(Stop.all)
+  with_server(() => {
+    upload_two_years(200)
+    purge = begin_slow_purge()
+    canceled = admin().post("{purge}/cancel", "")
+    deleted = canceled.int_at("deleted")
+    expect canceled.text_at("status") == "canceled" and deleted < 200
+
+    restart(stop)
+    set_disk_fault(:ok)
+    wait(1h)
+    expect admin().get(purge).body == canceled.body and statement_count() == 400 - deleted
+    expect admin().post("{purge}/cancel", "").body == canceled.body
+    expect finish(order_purge()) == (200 - deleted, 0)
   })
 }

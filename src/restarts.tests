@@ -1,8 +1,8 @@
 // These tests stop the server partway through background work that takes several steps.
-import server/scenarios { becomes_true, kill, power_loss, set_disk_fault, start, wait }
+import server/scenarios { becomes_true, set_disk_fault, wait }
 import ./main
 import ./samples
-import ./scenes { admin, customer, path, upload }
+import ./scenes { Stop, admin, customer, path, restart, upload }
 
 with scenarios
 
@@ -37,18 +37,6 @@ fn expect_intact(first: Int) {
 
 // Steps take no time, unless they have to wait for the disk.
 fn slow_down() { set_disk_fault(:slow(200ms)) }
-
-type Stop = kill | power_loss | sigterm
-
-fn restart(stop: Stop) {
-  match stop {
-    :kill => kill()
-    :power_loss => power_loss()
-    :sigterm => scenarios.send_sigterm()
-  }
-
-  start([])
-}
 
 fn percent_done(proposal: Str) -> Int { admin().get(proposal).int_at("conversion.percent_done") }
 

@@ -52,3 +52,15 @@ pub fn hold(owner: Str, name: Str, dates: Str = `{}`) -> Int {
 pub fn release_hold(owner: Str, name: Str) -> Int {
   admin().delete("/customers/{owner}/holds/{name}").status()
 }
+
+pub type Stop = kill | power_loss | sigterm
+
+pub fn restart(stop: Stop) {
+  match stop {
+    :kill => scenarios.kill()
+    :power_loss => scenarios.power_loss()
+    :sigterm => scenarios.send_sigterm()
+  }
+
+  scenarios.start([])
+}
