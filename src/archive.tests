@@ -195,11 +195,19 @@ type Event =
   | cancel_review(u8)
   | pause_all
   | resume_all
+  | order_purge(dry_run: Bool)
+  | hold(u8)
+  | release(u8)
   | step
+  | purge_step
 
 fn Bench.pick(self, choice: u8, is_wanted: fn(Statement) -> Bool) -> Int? {
   numbers = @files.keys().filter(number => is_wanted(@statement(number)))
   if numbers.is_empty() { none } else { numbers[Int(choice) % numbers.size] }
+}
+
+fn Bench.delete_unless_held(edit self, number: Int) {
+  if not @held.has(number) { @delete(number) }
 }
 
 fn Bench.play(edit self, event: Event, unused: Int) {
@@ -207,8 +215,8 @@ fn Bench.play(edit self, event: Event, unused: Int) {
     :upload(layout) => @add(unused, samples.statement(layout, unused))
     :upload_several(layout) => for i in unused..unused + 4 { @add(i, samples.statement(layout, i)) }
     :upload_bytes(file) => @add(unused, file)
-    :delete(choice) => @delete(@pick(choice, _ => true) else return)
-    :delete_base(choice) => @delete(@pick(choice, row => row.form is :base) else return)
+    :delete(choice) => @delete_unless_held(@pick(choice, _ => true) else return)
+    :delete_base(choice) => @delete_unless_held(@pick(choice, row => row.form is :base) else return)
     :accept_review(choice) | :cancel_review(choice) => {
       proposal = @review(@pick(choice, _ => true) else return) else return
       @command(proposal, if event is :accept_review(_) { :accept } else { :cancel })
@@ -217,20 +225,29 @@ fn Bench.play(edit self, event: Event, unused: Int) {
       if proposal.status is not (:converting | :paused) { continue }
       @command(id, if event is :pause_all { :pause } else { :accept })
     }
+    :order_purge(dry_run) => if @state.running_purge() is none { _ = @order_purge(dry_run) }
+    :hold(choice) => @hold(@pick(choice, _ => true) else return)
+    :release(choice) => @release(@pick(choice, _ => true) else return)
     :step => { _ = @step() }
+    :purge_step => @purge_step((@state.running_purge() else return).0)
   }
 }
 
 test "after any history, the archive has what a plain one would" (events: List<Event>) {
   set_time_limit(10m)
   var bench = benches.drifted(2, 4)
+  bench.state.retention = 7
   for i, event in events {
     bench.play(event, 10 + 4 * i)
     bench.expect_intact()
   }
 
   bench.settle()
-  for number in bench.files.keys() { bench.delete(number) }
+  for number in bench.files.keys() {
+    bench.release(number)
+    bench.delete(number)
+  }
+
   bench.expect_intact()
   expect bench.state.proposals.all().values().all(proposal => not proposal.status.is_open)
 }

@@ -12,10 +12,17 @@ import ./fingerprints
 import ./purging
 import ./reviews
 import ./samples
-import ./state { Key, Original, Purge, State, Statement, Totals }
+import ./state { Hold, Key, Original, Purge, State, Statement, Totals }
 
-// `files` is the plain version of the archive, which keeps every file whole.
-pub data Bench { state: State, tx: Tx, files: Map<Int, List<u8>> }
+// `files` is the plain version of the archive, which keeps every file whole. `awaiting` has those
+// that the latest purge found there, and hasn't removed.
+pub data Bench {
+  state: State,
+  tx: Tx,
+  files: Map<Int, List<u8>>,
+  held: Set<Int> = Set(),
+  awaiting: Set<Int> = Set(),
+}
 
 // By now, a bench's statements have expired if the period is seven years.
 pub const now = Date { year: 2040, month: 1, day: 1 }.start_of_day()
@@ -75,6 +82,17 @@ pub fn Bench.delete(edit self, number: Int) {
   statement = @statement(number)
   @change((state, tx) => deletion.delete(edit state, edit tx, key(number), statement))
   _ = @files.swap_remove(number)
+  _ = @awaiting.swap_remove(number)
+}
+
+pub fn Bench.hold(edit self, number: Int) {
+  @change((state, _) => state.holds.put(("{number}", "court"), Hold { from: none, through: none }))
+  @held.add(number)
+}
+
+pub fn Bench.release(edit self, number: Int) {
+  @change((state, _) => state.holds.remove(("{number}", "court")))
+  _ = @held.swap_remove(number)
 }
 
 // Reviews a statement's family, and returns the id of its open proposal, if it then has one.
@@ -98,6 +116,7 @@ pub fn Bench.order_purge(edit self, dry_run: Bool) -> Text {
     id = purging.begin(edit state, edit tx, key(0).1, dry_run).0 catch _ { panic("it was refused") }
   })
 
+  @awaiting = if dry_run { Set() } else { Set.of(@files.keys()) }
   id
 }
 
@@ -111,8 +130,16 @@ pub fn Bench.purge_step(edit self, id: Str) {
   saved_state.run_rules(before, @state, edit job)
   expect job.broken_rule is none
 
-  left = Set.of(@state.statements.all().keys())
-  @files.retain((number, _) => left.has(key(number)))
+  gone = @files.keys().filter(number => not @state.statements.has(key(number)))
+  for number in gone {
+    expect @awaiting.has(number) and not @held.has(number)
+    _ = @files.swap_remove(number)
+    _ = @awaiting.swap_remove(number)
+  }
+
+  // When it's done, each of those that are left has been spared.
+  purge = @purge(id)
+  if purge.status is :done { expect @awaiting.size <= purge.spared }
 }
 
 // Takes one step of the background work, or returns false if there's none left.

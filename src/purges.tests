@@ -1,3 +1,4 @@
+import tasks
 import server/scenarios { Reply, becomes_true, move_clock, set_disk_fault, wait }
 import ./main
 import ./samples
@@ -200,5 +201,80 @@ test "a canceled purge deletes nothing more, even after a restart" {
     expect admin().get(purge).body == canceled.body and statement_count() == 400 - deleted
     expect admin().post("{purge}/cancel", "").body == canceled.body
     expect finish(order_purge()) == (200 - deleted, 0)
+  })
+}
+
+test "a purge goes on after a crash, and heeds what was acknowledged while it ran" {
+  stop = each(Stop.all)
+  with_server(() => {
+    upload_two_years(400)
+    purge = begin_slow_purge()
+    expect is_conflict(admin().post("/purges", through_2010), "purge_running")
+    expect hold(owner(399), "court") == 201
+    for latecomer in ["a", "zz"] { upload_for(latecomer, "2010-06-30") }
+
+    restart(stop)
+    expect admin().get(purge).text_at("status") == "running"
+    set_disk_fault(:ok)
+    expect finish(purge) == (399, 1) and statement_count() == 403
+    expect is_intact(owner(399), "2010-01-31")
+    for latecomer in ["a", "zz"] { expect is_intact(latecomer, "2010-06-30") }
+    for i in 0..400 { expect is_intact(owner(i), "2011-01-31") }
+  })
+}
+
+test "a purge leaves a later upload, even if the clock has been set back" {
+  with_server(() => {
+    upload_two_years(200)
+    purge = begin_slow_purge()
+    move_clock(-1h)
+    upload_for("zz", "2010-06-30")
+    set_disk_fault(:ok)
+    move_clock(1h)
+    expect finish(purge) == (200, 0) and is_intact("zz", "2010-06-30")
+  })
+}
+
+test "of two purges that are ordered together, one runs" {
+  with_server(() => {
+    upload_two_years(100)
+    set_disk_fault(:slow(200ms))
+    statuses = tasks.map_index(2, _ => admin().post("/purges", through_2010).status())
+    expect statuses.sorted() == [202, 409]
+  })
+}
+
+test "whatever fails, a purge counts each statement once, and heeds a hold that races with it" {
+  set_time_limit(10m)
+  with_server(() => {
+    upload_two_years(40)
+    last = owner(39)
+    replies = simulate(() => {
+      sent = tasks.map_index(2, task => {
+        if task == 0 { return admin().post("/purges", through_2010) }
+        placed = admin().put("/customers/{last}/holds/court", `{}`)
+        if placed.end is :status(201) {
+          admin().get("/customers/{last}/statements")
+        } else {
+          placed
+        }
+      })
+
+      wait(1s)
+      sent
+    })
+
+    // An order whose reply was lost may have been saved.
+    listed = admin().get("/purges")
+    is_saved = listed.int_at("items.size") == 1
+    if replies[0].end is :status(202) { expect is_saved }
+    (deleted, spared) =
+      finish(if is_saved { "/purges/{listed.text_at("items.0.id")}" } else { order_purge() })
+    expect deleted + spared == 40 and spared <= 1 and statement_count() == 80 - deleted
+    if replies[1].end is :status(200) and replies[1].contains("2010-01-31") {
+      expect spared == 1 and is_intact(last, "2010-01-31")
+    }
+
+    for i in [0, 1, 38, 39] { expect is_intact(owner(i), "2011-01-31") }
   })
 }

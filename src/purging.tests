@@ -1,6 +1,5 @@
 import ./benches { Bench }
 import ./samples
-import ./state { Hold }
 
 // Returns an archive of one family, whose statements have all expired.
 fn expired_family(count: Int) -> Bench {
@@ -14,10 +13,6 @@ fn Bench.finish(edit self, id: Str) -> (Int, Int) {
   purge = @purge(id)
   expect purge.status is :done
   (purge.deleted, purge.spared)
-}
-
-fn Bench.hold(edit self, number: Int) {
-  @change((state, _) => state.holds.put(("{number}", "court"), Hold { from: none, through: none }))
 }
 
 test "a purge deletes in steps, and the rest are intact at each of them" {

@@ -114,7 +114,7 @@ test "no purge covers a later upload" {
 
 test "a held statement is never removed, even along with its hold" {
   var bench = benches.drifted(3, 0)
-  bench.change((state, _) => state.holds.put(("1", "court"), Hold { from: none, through: none }))
+  bench.hold(1)
   var after = copy bench.state
   archive.leave(edit after, key(1), bench.statement(1))
   if each(false, true) { after.holds.remove(("1", "court")) }
