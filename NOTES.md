@@ -100,6 +100,7 @@
   that depend on it have moved, which starts at once.
 - On a full disk, uploads get 507, and downloads, deletions and purges go on. But deleting a shared
   base of over about 600 KB may get 507, which harms nothing. It can go once there's room, or after
-  its members.
+  its members. A purge removes such a base anyway, after a few seconds, and its members move once
+  there's room.
 - Deleted bytes can stay in the store's files until it next merges them.
 - The sizes that administrators see count bases and differences, and not the store's own overhead.

@@ -7,7 +7,7 @@ import ./books
 import ./contents
 import ./fingerprints
 import ./reviews
-import ./state { Key, State, Statement, database }
+import ./state { Family, Key, State, Statement, database }
 import ./steps
 
 // A deleted base's successor is one of the members that joined last. Statements tend to be deleted
@@ -24,20 +24,42 @@ pub fn delete(edit state: State, edit tx: Tx, key: Key, statement: Statement) {
   // administrator's small changes through anyway.
   claim Tx.allow_when_full called
 
+  _ = remove(edit state, edit tx, key, statement)
+  if statement.form is :base { choose_successor(edit state, edit tx, statement.family) }
+}
+
+// Deletes a statement, but chooses no successor. If nothing else does, its family's first step
+// will. Returns whether it added a job to review a family.
+pub fn remove(edit state: State, edit tx: Tx, key: Key, statement: Statement) -> Bool {
+  proved require state.statements.row(key) == statement
+  claim if books.are_right(old state) { books.are_right(state) }
+  claim if books.are_right(old state) { contents.others_unharmed(old state, state, key) }
+  claim state.statements.row(key) is none
+
   tx.allow_when_full()
   archive.leave(edit state, key, statement)
+  if statement.form is :base {
+    _ = state.families.update(statement.family, family => {
+      family.retiring_at = tx.now
+      family.awaits_successor = true
+    })
+  }
+
   reviews.forget(edit state, edit tx, statement)
-  if statement.form is not :base { return }
+}
+
+pub fn choose_successor(edit state: State, edit tx: Tx, id: Str) {
+  claim if books.are_right(old state) { books.are_right(state) }
+  claim if books.are_right(old state) { contents.all_unharmed(old state, state) }
 
   // The member that copies the most from the old base will best suit those that it suited.
-  id = statement.family
   members = state.statements.all_by(it => it.place).under(id)
   latest = members.reversed().limit(successor_choices).to_list()
   (successor_key, successor) =
     latest.max_by(((_, member)) => member.original.size - member.delta_size()) else return
 
   _ = archive.promote(edit state, edit tx, successor_key, successor)
-  _ = state.families.update(id, family => family.retiring_at = tx.now)
+  _ = state.families.update(id, family => family.awaits_successor = false)
 }
 
 pub fn retire_families() {
@@ -49,7 +71,9 @@ pub fn step(edit state: State, edit tx: Tx, id: Str) {
   claim if books.are_right(old state) { books.are_right(state) }
   claim if books.are_right(old state) { contents.all_unharmed(old state, state) }
 
-  base_size = state.family(id).base_size
+  Family { base_size, awaits_successor, .. } = state.family(id)
+  if awaits_successor { choose_successor(edit state, edit tx, id) }
+
   var work = 0
   for (key, _) in state.members_from(id, 0, steps.max_statements) {
     invariant if books.are_right(old state) { books.are_right(state) }

@@ -3,11 +3,10 @@ import tasks
 import server/access_test { Customer }
 import server/request_search
 import server/scenarios {
-  TestClient, anonymous, becomes_true, kill, main_host, power_loss, read_file, start, wait,
-  write_file,
+  TestClient, anonymous, becomes_true, kill, power_loss, read_file, start, wait, write_file,
 }
 import ./samples
-import ./scenes { admin, customer, mailer, path, upload }
+import ./scenes { admin, customer, mailer, path, set_free_space, upload }
 
 fn with_server(scene: fn()) { scenarios.run(main, settings: scenes.settings, scene) }
 
@@ -248,10 +247,6 @@ test "only an administrator deletes a statement" with scenarios {
     expect ann.get(path("ann")).status() == 404
     expect admin().get("/savings").int_at("stored_bytes") == 0
   })
-}
-
-fn set_free_space(size: Int) {
-  main_host().edit_disk(disk => { disk.free_bytes = size })
 }
 
 test "on a full disk, uploads are refused, and even a base can be deleted" with scenarios {

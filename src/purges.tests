@@ -3,7 +3,8 @@ import server/scenarios { Reply, becomes_true, move_clock, set_disk_fault, wait 
 import ./main
 import ./samples
 import ./scenes {
-  Stop, restart, admin, customer, dated, hold, is_conflict, mailer, release_hold, set_years, upload,
+  Stop, admin, customer, dated, hold, is_conflict, mailer, release_hold, restart, set_free_space,
+  set_years, upload,
 }
 
 with scenarios
@@ -276,5 +277,67 @@ test "whatever fails, a purge counts each statement once, and heeds a hold that 
     }
 
     for i in [0, 1, 38, 39] { expect is_intact(owner(i), "2011-01-31") }
+  })
+}
+
+// The store may take an upload or two before it finds that the disk is full.
+fn fill_disk() {
+  set_free_space(0)
+  statuses = List.filled_by(5, i => {
+    upload(dated("late{i}", "2027-01-31"), samples.noise(9_000 + i, 100_000)).status()
+  })
+
+  expect statuses.last() == 507
+}
+
+test "on a full disk, a purge removes even a large base, whose members move once there's room" {
+  with_server(() => {
+    set_years(7)
+    layout = samples.noise(1, 1 << 20)
+    for i in 0..5 {
+      _ = upload(dated(owner(i), "2010-01-31"), concat([layout, "{i}"]))
+    }
+
+    family = "/families/{admin().get("/families").text_at("items.0.id")}"
+
+    fill_disk()
+    set_years(8)
+    for i in [2, 3] { expect hold(owner(i), "court") == 201 }
+    expect finish(order_purge(`{"through": "2010-12-31", "dry_run": true}`)) == (3, 2)
+    expect finish(order_purge()) == (3, 2)
+    expect admin().get(family).json_at("representative") == "null"
+    families = admin().get("/savings").int_at("families")
+
+    set_free_space(1 << 30)
+    expect becomes_true(5m, () => admin().get(family).status() == 404)
+    expect admin().get("/savings").int_at("families") == families
+    for i in [2, 3] {
+      expect customer(owner(i)).get(dated(owner(i), "2010-01-31")).bytes()
+        == concat([layout, "{i}"])
+    }
+  })
+}
+
+// Small differences and short names free the least, to set against the reviews that a step asks
+// for.
+test "on a full disk, a purge gets through many families that have proposals" {
+  purged = each(0..2)
+  with_server(() => {
+    set_years(7)
+    for member in 0..9 {
+      for i in 0..12 {
+        terms = samples.noise(if member < 2 { 100 + i } else { 200 + i }, 200)
+        date = if member == purged { "2010-01-31" } else { "2011-01-31" }
+        _ = upload("/customers/{member}/statements/{date}/{i}", concat([
+          samples.noise(i, 400),
+          terms,
+        ]))
+      }
+    }
+
+    wait(10s)
+    expect admin().get("/proposals").int_at("items.size") == 12
+    fill_disk()
+    expect finish(order_purge()) == (12, 0)
   })
 }

@@ -10,6 +10,14 @@ import ./state { Key, Purge, PurgeOrder, State, database }
 import ./statements
 import ./steps
 
+// On a full disk, the store lets a step add only about 2 KB more than it removes. That's enough for
+// two jobs that review a family, so each counts as half of a step's work.
+const job_work = steps.max_bytes / 2
+
+// It isn't enough for a base's successor. A step that's refused is tried again, and isn't told why.
+// So one that's this late leaves the successor to the family's own steps, which wait for room.
+const patience = 2s
+
 // Returns the new purge, and its id.
 pub fn begin(edit state: State, edit tx: Tx, through: Date, dry_run: Bool) -> (Text, Purge) {
   if retention.standing(state.retention, through, tx.now) is not :expired {
@@ -38,6 +46,7 @@ pub fn run() {
 }
 
 pub fn step(edit state: State, edit tx: Tx, id: Str) {
+  tx.allow_when_full()
   var purge = state.purges.get(id) else panic("a row that's due is there")
   if purge.status is not :running { panic("a purge that's due is running") }
 
@@ -54,7 +63,7 @@ pub fn step(edit state: State, edit tx: Tx, id: Str) {
   state.purges.put(id, purge)
 }
 
-// Deletes the statement, spares it or passes it by. Returns the most bytes that this may have read.
+// Deletes the statement, spares it or passes it by. Returns how much of the step's work that was.
 fn take_turn(edit state: State, edit tx: Tx, id: Str, edit purge: Purge, key: Key) -> Int {
   statement = state.statement(key)
   if not purge.order.covers(key, statement.original) { return 0 }
@@ -67,18 +76,18 @@ fn take_turn(edit state: State, edit tx: Tx, id: Str, edit purge: Purge, key: Ke
   purge.deleted += 1
   if purge.order.dry_run { return 0 }
 
-  // A base's successor may be any of the members, and a family's last member frees its base.
-  family = state.family(statement.family)
-  work = if statement.form is :base {
-    family.original_bytes
-  } else if family.members == 1 {
-    family.stored_bytes()
-  } else {
-    statement.stored_size()
-  }
-
-  deletion.delete(edit state, edit tx, key, statement)
+  stored_before = state.totals.stored_bytes
+  added_job = deletion.remove(edit state, edit tx, key, statement)
   line = statements.deleted_line(key, statement.original, purge.order.ordered_by)
   tx.log_after_commit("{line} purge {id}")
-  work
+
+  if statement.form is :base and state.families.has(statement.family) {
+    if tx.now - purge.due < patience {
+      deletion.choose_successor(edit state, edit tx, statement.family)
+    }
+
+    return steps.max_bytes
+  }
+
+  stored_before - state.totals.stored_bytes + if added_job { job_work } else { 0 }
 }

@@ -55,3 +55,37 @@ test "a step deletes fewer statements if they're large" {
   id = bench.order_purge(dry_run: false)
   expect bench.step() and bench.purge(id).deleted == 3
 }
+
+test "a purged base has a successor at once, unless the step is late" {
+  var bench = expired_family(5)
+  for number in 1..5 { bench.hold(number) }
+  (id, family, is_late) =
+    (bench.order_purge(dry_run: false), bench.statement(0).family, each(false, true))
+  if is_late {
+    _ = bench.state.purges.update(id, purge => purge.due -= patience)
+  }
+
+  bench.purge_step(id)
+  bench.expect_intact()
+  expect bench.state.families.size() == if is_late { 1 } else { 2 }
+
+  expect bench.finish(id) == (1, 4)
+  expect bench.state.families.size() == 1 and not bench.state.families.has(family)
+}
+
+test "a purge counts each statement once, while a conversion moves them" {
+  var bench = benches.drifted(20, 130)
+  bench.state.retention = 7
+  proposal = bench.review(0) else panic("the family has drifted")
+  for number in 0..150 by 10 { bench.hold(number + 1) }
+  bench.command(proposal, :accept)
+  id = bench.order_purge(dry_run: false)
+  while bench.purge(id).status is :running {
+    bench.purge_step(id)
+    _ = bench.step()
+    bench.expect_intact()
+  }
+
+  expect bench.finish(id) == (135, 15)
+  expect bench.state.proposals.all().values().all(it => not it.status.is_open)
+}

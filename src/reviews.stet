@@ -10,9 +10,12 @@ import ./state { Proposal, State, Statement, database }
 data Reviews {}
 Reviews is jobs.Queue { name = "reviews" }
 
-pub fn request(edit tx: Tx, family: Str) {
+// Returns whether that took a new job.
+pub fn request(edit tx: Tx, family: Str) -> ignorable Bool {
   // One job may be running, on the family as it was before this change. A second will see it.
-  if Reviews {}.count_for(tx, family) < 2 { Reviews {}.add(edit tx, family, family) }
+  if Reviews {}.count_for(tx, family) >= 2 { return false }
+  Reviews {}.add(edit tx, family, family)
+  true
 }
 
 // Returns whether a family is reviewed once this many statements have joined it.
@@ -50,7 +53,10 @@ pub fn save(edit state: State, edit tx: Tx, family: Text, finding: Finding?) {
 
   // Statements may have been deleted or moved since the review read them.
   if not state.is_open(family) { return }
-  if state.member_at(family, position) is none { return request(edit tx, family) }
+  if state.member_at(family, position) is none {
+    request(edit tx, family)
+    return
+  }
 
   proposal = Proposal { family, position, estimated_saving, proposed_at: tx.now }
   match state.open_proposal(family) {
@@ -60,26 +66,32 @@ pub fn save(edit state: State, edit tx: Tx, family: Text, finding: Finding?) {
 }
 
 // Cancels the proposals that depended on a statement that has been deleted, and asks for a new
-// estimate of any that may have counted it.
-pub fn forget(edit state: State, edit tx: Tx, deleted: Statement) {
-  is_base = deleted.form is :base
-  if state.open_proposal(deleted.family) is some((id, proposal))
-      and (is_base or deleted.position == proposal.position) {
-    cancel(edit state, edit tx, id, proposal)
+// estimate of any that may have counted it. That adds one job at most. Returns whether it did.
+pub fn forget(edit state: State, edit tx: Tx, deleted: Statement) -> Bool {
+  if deleted.form is :base {
+    // A family that has lost its base has nothing left to review.
+    if state.open_proposal(deleted.family) is some((id, proposal)) {
+      cancel(edit state, id, proposal)
+    }
+
+    (id, proposal) = state.open_proposal_into(deleted.family) else return false
+    cancel(edit state, id, proposal)
+    return request(edit tx, proposal.family)
   }
 
-  if is_base and state.open_proposal_into(deleted.family) is some((id, proposal)) {
-    cancel(edit state, edit tx, id, proposal)
+  if state.open_proposal(deleted.family) is some((id, proposal))
+      and deleted.position == proposal.position {
+    cancel(edit state, id, proposal)
+    return request(edit tx, deleted.family)
   }
 
   // A review that's under way may be about to make a proposal.
-  if state.waiting_proposal(deleted.family) is not none
-      or Reviews {}.count_for(tx, deleted.family) > 0 {
-    request(edit tx, deleted.family)
-  }
+  may_be_stale = state.waiting_proposal(deleted.family) is not none
+    or Reviews {}.count_for(tx, deleted.family) > 0
+
+  may_be_stale and request(edit tx, deleted.family)
 }
 
-fn cancel(edit state: State, edit tx: Tx, id: Str, proposal: Proposal) {
+fn cancel(edit state: State, id: Str, proposal: Proposal) {
   state.proposals.put(id, Proposal { ..proposal, status: :canceled })
-  request(edit tx, proposal.family)
 }

@@ -64,3 +64,7 @@ pub fn restart(stop: Stop) {
 
   scenarios.start([])
 }
+
+pub fn set_free_space(size: Int) {
+  scenarios.main_host().edit_disk(disk => { disk.free_bytes = size })
+}

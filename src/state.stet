@@ -71,6 +71,7 @@ pub data Family {
   delta_bytes: Int = 0,
   next_position: Int = 0,
   retiring_at: Moment? = none,  // If the representative was deleted, when more members will move.
+  awaits_successor: Bool = false,  // whether one has yet to be chosen to take its place
 }
 
 pub data FamilyIndexes { retiring_at: store.Due }
