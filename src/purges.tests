@@ -248,8 +248,8 @@ test "of two purges that are ordered together, one runs" {
 test "whatever fails, a purge counts each statement once, and heeds a hold that races with it" {
   set_time_limit(10m)
   with_server(() => {
-    upload_two_years(40)
-    last = owner(39)
+    upload_two_years(70)
+    last = owner(69)
     replies = simulate(() => {
       sent = tasks.map_index(2, task => {
         if task == 0 { return admin().post("/purges", through_2010) }
@@ -271,12 +271,12 @@ test "whatever fails, a purge counts each statement once, and heeds a hold that 
     if replies[0].end is :status(202) { expect is_saved }
     (deleted, spared) =
       finish(if is_saved { "/purges/{listed.text_at("items.0.id")}" } else { order_purge() })
-    expect deleted + spared == 40 and spared <= 1 and statement_count() == 80 - deleted
+    expect deleted + spared == 70 and spared <= 1 and statement_count() == 140 - deleted
     if replies[1].end is :status(200) and replies[1].contains("2010-01-31") {
       expect spared == 1 and is_intact(last, "2010-01-31")
     }
 
-    for i in [0, 1, 38, 39] { expect is_intact(owner(i), "2011-01-31") }
+    for i in [0, 1, 68, 69] { expect is_intact(owner(i), "2011-01-31") }
   })
 }
 

@@ -10,6 +10,12 @@ import ./state { Key, Purge, PurgeOrder, State, database }
 import ./statements
 import ./steps
 
+// A step looks at this many statements, unless it has done `steps.max_bytes` of work first. A
+// deletion is as much work as the bytes that it frees, and at least `deletion_work`.
+const max_turns = 1_024
+const deletion_work = steps.max_bytes / steps.max_statements
+const hold_work = 256
+
 // On a full disk, the store lets a step add only about 2 KB more than it removes. That's enough for
 // two jobs that review a family, so each counts as half of a step's work.
 const job_work = steps.max_bytes / 2
@@ -50,10 +56,11 @@ pub fn step(edit state: State, edit tx: Tx, id: Str) {
   var purge = state.purges.get(id) else panic("a row that's due is there")
   if purge.status is not :running { panic("a purge that's due is running") }
 
-  batch = state.statements.all().after(purge.last_key).limit(steps.max_statements).keys()
+  batch = state.statements.all().after(purge.last_key).limit(max_turns).keys()
   var work = 0
   for key in batch {
     work += take_turn(edit state, edit tx, id, edit purge, key)
+    work += hold_work * state.holds.count_under(key.0)
     purge.last_key = key
     if work >= steps.max_bytes { break }
   }
@@ -89,5 +96,6 @@ fn take_turn(edit state: State, edit tx: Tx, id: Str, edit purge: Purge, key: Ke
     return steps.max_bytes
   }
 
-  stored_before - state.totals.stored_bytes + if added_job { job_work } else { 0 }
+  max(stored_before - state.totals.stored_bytes, deletion_work)
+    + if added_job { job_work } else { 0 }
 }

@@ -19,7 +19,8 @@ test "a purge deletes in steps, and the rest are intact at each of them" {
   var bench = expired_family(150)
   for number in [7, 140] { bench.hold(number) }
   id = bench.order_purge(dry_run: false)
-  expect bench.step() and 0 < bench.purge(id).deleted <= steps.max_statements
+  for _ in 0..2 { bench.purge_step(id) }
+  expect bench.purge(id).deleted == 1 + steps.max_statements  // The base has a step to itself.
   while bench.step() { bench.expect_intact() }
   expect bench.finish(id) == (148, 2) and bench.files.keys().sorted() == [7, 140]
 }
