@@ -4,7 +4,10 @@ import error
 import time { Date }
 import server/jobs
 import server/saved_state { Tx }
+import ./books
+import ./contents
 import ./deletion
+import ./protection
 import ./retention
 import ./state { Key, Purge, PurgeOrder, State, database }
 import ./statements
@@ -52,13 +55,34 @@ pub fn run() {
 }
 
 pub fn step(edit state: State, edit tx: Tx, id: Str) {
+  claim if books.are_right(old state) { books.are_right(state) }
+  claim if books.are_right(old state) {
+    every key: Key {
+      contents.is_unharmed(old state, state, key)
+        or (state.statements.row(key) is none
+          and protection.is_purged(old state, state, key, tx.now))
+    }
+  }
+
   tx.allow_when_full()
   var purge = state.purges.get(id) else panic("a row that's due is there")
   if purge.status is not :running { panic("a purge that's due is running") }
 
   batch = state.statements.all().after(purge.last_key).limit(max_turns).keys()
+  spec earlier = purge
   var work = 0
   for key in batch {
+    invariant purge.order == earlier.order and purge.deleted >= earlier.deleted
+    invariant if books.are_right(old state) { books.are_right(state) }
+    invariant if books.are_right(old state) {
+      every other: Key {
+        contents.is_unharmed(old state, state, other)
+          or (state.statements.row(other) is none
+            and protection.is_to_purge(old state, earlier.order, other, tx.now)
+            and purge.deleted > earlier.deleted)
+      }
+    }
+
     work += take_turn(edit state, edit tx, id, edit purge, key)
     work += hold_work * state.holds.count_under(key.0)
     purge.last_key = key
@@ -67,11 +91,24 @@ pub fn step(edit state: State, edit tx: Tx, id: Str) {
 
   if batch.is_empty() { purge.status = :done }
   purge.due = steps.next_time(purge.due, tx.now)
+  spec walked = state
   state.purges.put(id, purge)
+  prove contents.all_unharmed(walked, state)
 }
 
 // Deletes the statement, spares it or passes it by. Returns how much of the step's work that was.
 fn take_turn(edit state: State, edit tx: Tx, id: Str, edit purge: Purge, key: Key) -> Int {
+  claim purge.order == old purge.order and purge.deleted >= old purge.deleted
+  claim if books.are_right(old state) { books.are_right(state) }
+  claim if books.are_right(old state) { contents.others_unharmed(old state, state, key) }
+  claim if books.are_right(old state) {
+    if protection.is_to_purge(old state, purge.order, key, tx.now) {
+      state.statements.row(key) is none and purge.deleted == old purge.deleted + 1
+    } else {
+      contents.is_unharmed(old state, state, key)
+    }
+  }
+
   statement = state.statement(key)
   if not purge.order.covers(key, statement.original) { return 0 }
 

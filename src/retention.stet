@@ -4,6 +4,7 @@ import time { Date }
 import server/http { Request, Response }
 import server/verbs { Verbs }
 import ./access { Admin }
+import ./protection
 import ./state { Years, database }
 
 pub fn add_routes(edit router: http.Router<Text>) {
@@ -15,6 +16,9 @@ pub fn add_routes(edit router: http.Router<Text>) {
 pub type Standing = no_period | retained | expired
 
 pub fn standing(period: Years?, date: Date, now: Moment) -> Standing {
+  claim (result is :retained) == protection.is_retained(period, date, now)
+  claim (result is :expired) == protection.is_expired(period, date, now)
+
   years = period else return :no_period
   last_day = date.plus_months(12 * years) else return :retained  // That's after the year 9999.
   if time.date(now) <= last_day { :retained } else { :expired }

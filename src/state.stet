@@ -7,6 +7,7 @@ import ./archive
 import ./books
 import ./contents
 import ./delta { Delta }
+import ./protection
 import ./retention
 
 const name_bytes = ascii_set_where(c => c is 'a'..='z' | 'A'..='Z' | '0'..='9' | '-' | '_' | '.')
@@ -259,7 +260,14 @@ pub fn State.open_proposal_into(self, family: Str) -> (Text, Proposal)? {
 }
 
 pub fn State.is_held(self, key: Key) -> Bool {
-  @holds.all().under(key.0).any(row => row.value().covers(key.1))
+  claim result == protection.is_held(self, key)
+
+  for (id, hold) in @holds.all().under(key.0).to_list() {
+    prove @holds.row((key.0, id.1)) == hold
+    if hold.covers(key.1) { return true }
+  }
+
+  false
 }
 
 pub fn State.running_purge(self) -> (Text, Purge)? { @purges.find(it => it.running, "") }
@@ -372,7 +380,20 @@ pub State is saved_state.Stored {
       proved require if books.are_right(before) { books.are_right(after) }
 
       // This doesn't call `access.may_delete`, or a slip there would change the rule with the code.
-      proved require if books.are_right(before) { only_purged or tx.role == access.admin_role }
+      proved require if books.are_right(before) and tx.role != access.admin_role {
+        every key: Key {
+          if protection.is_removed(before, after, key) {
+            protection.is_purged(before, after, key, tx.now)
+          }
+        }
+      }
+
+      proved require if books.are_right(before) {
+        every key: Key {
+          not (protection.is_held(before, key) and protection.is_removed(before, after, key))
+        }
+      }
+
       proved require if books.are_right(before) {
         every key: Key {
           before.statements.row(key) is none

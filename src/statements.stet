@@ -14,6 +14,7 @@ import ./deletion
 import ./fingerprints
 import ./if_match
 import ./listing { Listing, Paging }
+import ./protection
 import ./retention
 import ./state { FileSize, Key, Name, Original, State, database, max_statement_size }
 
@@ -246,6 +247,15 @@ fn delete(
   claim before deletion.delete(_, _, _, stored) {
     if request.header_bytes(http.HeaderToRead.of("if-match")) is some(sent) {
       sent == "*" or sent.contains(version_of(stored.original).etag())
+    }
+  }
+
+  // A retained statement goes only as a correction that names its ETag.
+  claim before deletion.delete(state, tx, _, stored) {
+    if protection.is_retained(state.retention, date, tx.now) {
+      options.correction
+        and request.header_bytes(http.HeaderToRead.of("if-match")) is some(sent)
+        and sent.contains(version_of(stored.original).etag())
     }
   }
 
