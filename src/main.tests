@@ -696,9 +696,12 @@ fn set_up(name: Str, person: TestClient) -> Customer {
 fn with_a_purge(scene: fn()) {
   with_server(() => {
     scenes.set_years(7)
-    scenarios.set_disk_fault(:slow(200ms))  // so that it's still running
+
+    // A statement to look at, and a slow disk, keep it running until it's canceled.
+    _ = upload(path("nobody"), "x")
+    scenarios.set_disk_fault(:slow(200ms))
     id = admin().post("/purges", `{"through": "2009-12-31"}`).text_at("id")
-    _ = admin().post("/purges/{id}/cancel", "")
+    expect admin().post("/purges/{id}/cancel", "").status() == 200
     scenarios.set_disk_fault(:ok)
     scene()
   })
@@ -730,7 +733,9 @@ fn with_keys(scene: fn()) {
 
 fn set_up_with_key(name: Str) -> Customer {
   _ = upload("/customers/{name}/statements/2009-01-31/{name}.txt", name)
+  _ = scenes.hold(name, "tax")
   _ = admin().post("/purges", `{"through": "2009-12-31", "dry_run": false}`)
+  _ = scenes.release_hold(name, "tax")
   set_up(name, scenes.bearer(name, read_file("{name}.key") else panic("no key was issued")))
 }
 

@@ -67,3 +67,18 @@ test "an earlier build's base can be deleted, and is freed" with scenarios {
     expect_intact([1])
   })
 }
+
+test "an earlier build's archive has no period and no holds, and can be purged" with scenarios {
+  with_old_data(() => {
+    expect admin().get("/retention").body == `{"years":null}`
+    expect admin().get("/holds").int_at("items.size") == 0
+
+    scenes.set_years(1)
+    scenarios.move_clock(24h * 365)
+    id = admin().post("/purges", `{"through": "2027-01-31"}`).text_at("id")
+    expect becomes_true(1m, () => admin().get("/purges/{id}").text_at("status") == "done")
+    expect admin().get("/purges/{id}").int_at("deleted") == old_files.count
+    expect admin().get("/savings").int_at("stored_bytes") == 0
+    expect admin().get("/proposals").text_at("items.0.status") == "canceled"
+  })
+}

@@ -2,7 +2,7 @@
 import exec
 import random
 import web
-import ./support/server { admin, check, mailer, path, put, read, timed, wait_until }
+import ./support/server { admin, check, mailer, path, put, read, timed, wait_until, with_json }
 
 const largest = 8 << 20
 
@@ -80,6 +80,33 @@ fn main() {
     })
   })
 
+  check_all(files, 1)
+
+  // The first of these is the base of the statements that stay, and the rest are stored whole.
+  expired = noise(3, largest)
+  for i in 0..12 {
+    file = if i == 0 { copy expired } else { noise(u64(i + 3), largest) }
+    _ = mailer().request("/customers/bo/statements/2010-01-31/{i}", put(file))
+  }
+
+  for file in [edited(expired, 1), shredded(expired), edited(expired, 2)] {
+    _ = mailer().request(path("ann", files.size), put(file))
+    files.push(file)
+  }
+
+  _ = admin().request("/retention", with_json("PUT", `{"years": 7}`))
+  timed("purge", () => {
+    _ = admin().request("/purges", with_json("POST", `{"through": "2010-12-31"}`))
+    wait_until("the purge ends", 1m, () => {
+      read("/purges").at("items").item(0).at("status").text() == "done"
+    })
+
+    wait_until("its base is freed", 1m, () => {
+      not admin().get("/families").lossy_text().contains(`"representative":null`)
+    })
+  })
+
+  check(read("/savings").at("statements").int() == files.size - 1, "the expired ones have gone")
   check_all(files, 1)
   check(exec.stop(running, :term, 30s) is :exited(0), "the server stops cleanly")
 }

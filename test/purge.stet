@@ -5,7 +5,7 @@ import exec
 import random
 import tasks
 import web
-import ./support/server { admin, check, mailer, put, read, timed, wait_until }
+import ./support/server { admin, check, mailer, put, read, timed, wait_until, with_json }
 
 fn letters(seed: Int, size: Size) -> List<u8> {
   var rng = random.new(u64(seed))
@@ -24,10 +24,6 @@ fn upload(post: web.Client, owner: Str, date: Str) {
 fn check_intact(owner: Str, date: Str) {
   body = server.customer(owner).get(dated(owner, date)).body
   check(body == statement(owner, date), "{owner}'s statement of {date} comes back")
-}
-
-fn with_json(method: Literal, body: Str) -> web.Request {
-  web.Request { method, body: :json(body) }
 }
 
 fn order() -> web.Request { with_json("POST", `{"through": "2010-12-31"}`) }

@@ -46,6 +46,10 @@ pub fn put(file: [u8]) -> web.Request {
   web.Request { method: "PUT", body: :bytes("text/plain", file) }
 }
 
+pub fn with_json(method: Literal, body: Str) -> web.Request {
+  web.Request { method, body: :json(body) }
+}
+
 pub fn read(at: Url) -> json.Doc { admin().get(at).json() }
 
 pub fn check(holds: Bool, what: Str) {
