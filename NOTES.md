@@ -48,7 +48,8 @@
 - The period can be made longer or shorter, but not unset. Earlier builds' archives open with no
   period and no holds.
 - A deletion is a correction if it has `?correction=true` and an If-Match that lists the ETag,
-  whether or not the statement is retained. With `*` or no If-Match, it's a plain deletion.
+  whether or not the statement is retained. With `*`, no If-Match or any other value of `correction`,
+  it's a plain deletion.
 - A hold covers its customer's statements in its inclusive range of dates, even those uploaded later.
   A date that's left out or null leaves that end open. A held statement can still be converted, and
   its base can still be deleted.

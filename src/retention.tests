@@ -88,13 +88,15 @@ test "a retained statement goes only as a correction that names its ETag" with s
       (admin(), ""),
       (naming, ""),
       (naming, "?correction=false"),
+      (naming, "?correction=maybe"),
+      (naming, "?correction=1"),
+      (naming, "?correction="),
       (admin(), "?correction=true"),
       (starred, "?correction=true"),
     ] {
       expect is_conflict(deleter.delete("{target}{query}"), "retained")
     }
 
-    expect naming.delete("{target}?correction=maybe").status() == 400
     expect admin().with_header("if-match", `"other"`).delete(target).status() == 412
     expect correct(target, "right").status() == 412
     expect customer("ann").get(target).body == "wrong" and not since.was_logged("deleted")

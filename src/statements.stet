@@ -231,7 +231,8 @@ fn version_of(original: Original) -> http.Version {
   http.Version { tag: codec.hex(original.sha256), size: original.size }
 }
 
-data DeletionOptions is http.Query { correction: Bool = false }
+// A Bool would also take `1` or `on`.
+data DeletionOptions is http.Query { correction: Text = "" }
 
 fn delete(
   admin: Admin,
@@ -253,7 +254,7 @@ fn delete(
   // A retained statement goes only as a correction that names its ETag.
   claim before deletion.delete(state, tx, _, stored) {
     if protection.is_retained(state.retention, date, tx.now) {
-      options.correction
+      options.correction == "true"
         and request.header_bytes(http.HeaderToRead.of("if-match")) is some(sent)
         and sent.contains(version_of(stored.original).etag())
     }
@@ -273,7 +274,7 @@ fn delete(
       fail error.conflict("The statement is under a hold.", code: "held")
     }
 
-    is_correction = options.correction and condition is some(header) and header != "*"
+    is_correction = options.correction == "true" and condition is some(header) and header != "*"
     if retention.standing(state.retention, date, tx.now) is :retained and not is_correction {
       fail error.conflict("The statement's retention period hasn't ended.", code: "retained")
     }
