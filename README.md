@@ -3,6 +3,7 @@
 An HTTP service that keeps bank statements. It finds families of nearly identical files by their
 sampled fingerprints, stores one *base* for each family, and stores the rest as copy instructions
 and differing bytes. When a layout drifts, it proposes a better base, and converts to it in steps.
+Administrators can set a retention period, place legal holds, and purge what has expired.
 
 ## Running it
 
@@ -57,9 +58,20 @@ that the write was done. A statement that really went also gets a line like this
 
     deleted /customers/ann/statements/2027-01-31/checking.txt etag "8810ad58…" caller admin:root
 
-To repeat the deletions after restoring a backup, send each of those again with its ETag in
-If-Match, which spares any correction. A crash just after a deletion can lose this line, so check
-the last attempts before one.
+A correction's line ends with `as a correction`. A purged statement's names the administrator who
+ordered the purge, and ends with `purge` and its id. The period and holds have lines too:
+
+    set retention years 7 was none caller admin:root
+    placed hold /customers/ann/holds/court from 2010-02-28 through any caller admin:root
+    released hold /customers/ann/holds/court from 2010-02-28 through any caller admin:root
+
+After restoring a backup, repeat those lines and the deletions in order. Send each deletion with its
+ETag in If-Match, which spares any later version, and a correction with `?correction=true` too. A
+purge that was running when the backup was taken goes on as soon as the server starts, without the
+holds that came later, so prefer a backup that was taken while none ran.
+
+A crash just after a change can lose its lines, so check the last attempts before one. For a purge,
+that's the `deleted` lines of its latest step, which has 64 at most. Its counts are still right.
 
 ## How alike layouts can be
 
@@ -87,13 +99,19 @@ slower among 95.
   up to the bases and differences that are stored, and none of those goes uncounted.
 - A family keeps all of its base's pages while it has members, and they go with the last one.
 - A statement that's there before and after a change still has the same bytes.
-- Only an administrator's change removes a statement.
+- A held statement is never removed.
+- Only an administrator's change removes a statement, or a step of a running purge that isn't a dry
+  run. That removes only expired statements, dated through its day and marked as uploaded before it.
 
 **Proved of single operations:**
 - A deletion removes its statement, and leaves every other with the same bytes, even if it was their
   base. Accepting a proposal, and each step of a conversion or of freeing a base, loses nothing.
 - A deletion with If-Match removes a statement only if the header is `*`, or contains the ETag of
   the one that it removes.
+- The deletion route removes a retained statement only with `?correction=true`, and an If-Match that
+  contains its ETag.
+- When a statement's turn comes, a purge removes it if it's covered, expired and not held, and
+  otherwise leaves it as it was. Every statement that a step doesn't remove keeps its bytes.
 - The differences that are worked out for a file describe exactly that file, and the search for a
   base offers only those that are smaller than it.
 - An upload's rows describe the bytes that were sent, provided that the base it was compared with
@@ -118,7 +136,11 @@ below cover that. Nothing is claimed about how long a reply takes.
   checked against that too.
 - A base doesn't change or go while its family has members.
 - Saved differences are smaller than their file.
-- A statement isn't replaced, only an administrator removes one, and the totals move with the rows.
+- A statement isn't replaced, and the totals move with the rows.
+- None is removed while it's held, or except by an administrator or a purge that covers it.
+- Only an administrator sets the period, places or releases a hold, or orders a purge.
+- A purge's order never changes, it stays as it ended, and its `deleted` moves with the statements
+  that it removes. Each upload is marked as coming after every purge so far.
 
 **Only tested:**
 - Refusing an upload whose body is only part of a file, or is encoded.
@@ -126,17 +148,24 @@ below cover that. Nothing is claimed about how long a reply takes.
   and accepts a good one.
 - Sign-in, each route's role, and turning what's read into a reply, such as a download's headers or
   the administrators' reports.
+- The order of a deletion's refusals, when a purge is refused, and that a hold can't be seen by a
+  customer or a mailer.
+- That a purge gives each statement one turn, and its counts of those that it spared or would delete.
 - What the log says, and that it holds no token, key or statement.
 - That a list is complete, and that its cursor and the other routes say nothing of other customers.
 - Finding similar files, when reviews happen, the quality of proposals, and withdrawing stale ones.
-- That conversions and deletions finish, and go on from their place after a restart.
+- That conversions, deletions and purges finish, and go on from their place after a restart.
 - That this build reads the data that the first one saved (test/support/old_data).
 
 The tests compare generated histories with a plain archive, and simulate crashes, power failures,
 full and failing disks, and races. test/largest.stet runs the built server on 8 MiB files,
-test/long_mailing.stet on 100,100 uploads with idempotency keys, slow/shared_fonts.stet on 14 layouts
-that differ by 1%, and slow/million.stet on a million statements.
+test/long_mailing.stet on 100,100 uploads with idempotency keys, test/purge.stet on a purge of half of
+40,000 statements, slow/shared_fonts.stet on 14 layouts that differ by 1%, and slow/million.stet on a
+million statements.
 
 In the last, on four cores, 20.2 GB of statements came to 239 MB of bases and differences, in a
 data folder of about 650 MB. The server took 2,300 uploads a second, in about 110 MB of memory.
 Later runs took 1,700 to 5,900 a second, so the speed varies a good deal from run to run.
+
+Purging half of 200,000 statements, with their bases, took about a minute and a half, and freeing the
+bases half a minute more. To repeat that, run test/purge.stet with `CUSTOMERS=100000`.
