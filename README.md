@@ -167,5 +167,5 @@ In the last, on four cores, 20.2 GB of statements came to 239 MB of bases and di
 data folder of about 650 MB. The server took 2,300 uploads a second, in about 110 MB of memory.
 Later runs took 1,700 to 5,900 a second, so the speed varies a good deal from run to run.
 
-Purging half of 200,000 statements, with their bases, took about a minute and a half, and freeing the
-bases half a minute more. To repeat that, run test/purge.stet with `CUSTOMERS=100000`.
+With `CUSTOMERS=100000`, test/purge.stet purges half of 200,000 statements, with their base. That
+took 43 s, and freeing the base 20 s more. With 20 layouts, the purge took about 90 s.
