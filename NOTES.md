@@ -1,10 +1,9 @@
 # Notes
 
 ## Open questions about the spec
-1. Does a dry run count as a running purge? For now it does: it gets 409 while another purge runs,
-   and makes others get 409.
-2. Should a purge stop if the administrator who ordered it loses their token? For now it goes on, and
-   any administrator can cancel it.
+1. May a held statement be moved? The ticket for moves doesn't mention holds, but one that left its
+   hold could then be deleted or purged, against rule 10. For now, it moves only to a path that each
+   of its holds covers too. Any other move gets 409 `held`, until those holds are released.
 
 ## Rules that must always hold
 1. I get back exactly the bytes that were uploaded, whichever range I ask for.
@@ -14,14 +13,18 @@
 5. A conversion that's interrupted loses nothing, and goes on from where it stopped.
 6. No other customer can see my statements.
 7. The savings that administrators see add up to what's stored, during a purge too.
-8. My statement stays until an administrator deletes it, or orders a purge that covers it. No other
-   background work removes it, and every later build can read it.
+8. My statement stays until an administrator deletes it, moves it, or orders a purge that covers it.
+   No other background work removes it, and every later build can read it.
 9. A deletion that names one version of a statement never removes another.
-10. A held statement is never removed, by any route or background work.
+10. A held statement is never removed, by any route or background work. No move takes it out from
+    under a hold.
 11. A purge removes only expired statements that its order covers. Every other comes back byte for
     byte, even if its base was purged.
 12. A retained statement is removed only as a correction that names its ETag.
 13. Customers and mailers see no sign of a hold.
+14. A moved statement comes back byte for byte at its new path, and every other statement is as it
+    was.
+15. Even after a crash, a moved statement is at one of its two paths, never both or neither.
 
 ## Other rules
 - "By range" means both bytes and dates: a download takes a Range header, and a customer's list
@@ -35,8 +38,9 @@
   staff may upload, apart from the disk.
 - An upload's body is the whole file. One with a Content-Range gets 400, and one with a
   Content-Encoding other than `identity` gets 415.
-- To correct a statement, delete it and upload it again. A deletion that may be sent twice needs an
-  If-Match or an Idempotency-Key, or it could remove the correction. Uploads ignore If-Match.
+- To correct a statement's bytes, delete it and upload it again. A deletion that may be sent twice
+  needs an If-Match or an Idempotency-Key, or it could remove the correction. Uploads ignore
+  If-Match.
 - A deletion with If-Match goes ahead only if that's `*`, or lists the ETag of the statement that's
   stored at that moment. Otherwise it gets 412 and changes nothing, as it does if the header is
   empty, or any part of it is malformed. A weak tag never matches. A missing statement gets 404,
@@ -50,12 +54,23 @@
 - A deletion is a correction if it has `?correction=true` and an If-Match that lists the ETag,
   whether or not the statement is retained. With `*`, no If-Match or any other value of `correction`,
   it's a plain deletion.
-- A hold covers its customer's statements in its inclusive range of dates, even those uploaded later.
-  A date that's left out or null leaves that end open. A held statement can still be converted, and
-  its base can still be deleted.
+- An administrator moves a statement to correct its customer, date or name. A field that's left out
+  or null stays as it was. The old path then gets 404, and is free for another upload.
+- A moved statement keeps its bytes, ETag, media type and `uploaded_at`, and its place in its family,
+  even as the base. So the savings don't change, and families and proposals show its new path.
+- A move is a correction, so it needs an If-Match that lists the ETag, and `*` won't do. It may move
+  a retained statement, whose new date then decides how long it's retained.
+- A move's refusals come in this order: 400 for a bad body or the same path, 404, 412, 409 `exists`
+  even if the bytes are the same, 409 `held`. None changes anything. A customer or a name that's just
+  `.` or `..` is bad in the body too, since no path could reach the statement afterward.
+- A hold covers its customer's statements in its inclusive range of dates, even those uploaded or
+  moved there later. A date that's left out or null leaves that end open. A held statement can still
+  be converted, and its base can still be deleted.
 - A purge covers the statements dated through its day that were there when it was ordered. One that's
-  uploaded afterward, even as a correction, is neither deleted nor counted.
+  uploaded or moved afterward, even as a correction, is from then on neither deleted nor counted.
 - A purge is refused with 409 unless a statement of its day would be expired, or while another runs.
+  A dry run counts as a running purge.
+- A purge goes on if the administrator who ordered it loses their token. Any other can cancel it.
 - A purge spares a statement that's held or retained when its turn comes, and that one waits for
   another purge. Nothing is deleted merely because it expired or was released.
 - A purge goes on after a crash, and counts nothing twice. Canceling it is final, and can be
@@ -65,6 +80,7 @@
 - The log names each deleted statement's customer, date and name, and the administrator. It says
   if that was a correction, and names any purge. No line holds a token, a customer's key or a
   statement's contents.
+- The log gives each move's two paths in full, with the ETag and the administrator.
 - The log says who set the period, or placed or released a hold, and what changed. Repeating a hold
   changes nothing, and gets no such line.
 - Another customer's statements get 404, and a customer is never told how theirs are stored.
