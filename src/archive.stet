@@ -198,6 +198,23 @@ pub fn leave(edit state: State, key: Key, statement: Statement) {
   }
 }
 
+// Files a statement under another key, and returns its new row. It keeps its place in its family,
+// which is all that families and proposals know it by. No purge so far covers it there.
+pub fn refile(edit state: State, from: Key, to: Key, statement: Statement) -> Statement {
+  proved require state.statements.row(from) == statement and state.statements.row(to) is none
+
+  var moved = copy statement
+  moved.original.earlier_purges = state.purges.size()
+  state.statements.remove(from)
+  state.statements.insert(to, moved)
+  if state.deltas.get(from) is some(delta) {
+    state.deltas.remove(from)
+    state.deltas.insert(to, delta)
+  }
+
+  moved
+}
+
 // Makes a member of one family the representative of a new one, and returns the new one's id.
 pub fn promote(edit state: State, edit tx: Tx, key: Key, statement: Statement) -> Text {
   proved require state.statements.row(key) == statement

@@ -183,6 +183,25 @@ test "differences can copy from any page of a base" {
   bench.expect_intact()
 }
 
+test "a refiled statement keeps its place in its family, even as the base" {
+  var bench = benches.drifted(3, 0)
+  number = each(0, 1)
+  (statement, totals) = (bench.statement(number), copy bench.state.totals)
+  bench.refile(number, 9)
+  bench.expect_intact()
+  expect bench.statement(9) == statement and bench.state.totals == totals
+}
+
+test "a member of a deleted base can be refiled while it waits for another" {
+  var bench = benches.drifted(4, 0)
+  family = bench.statement(0).family
+  bench.delete(0)
+  for number in 1..4 { bench.refile(number, 10 + number) }
+  expect bench.state.family(family).members == 2
+  bench.settle()
+  expect not bench.state.families.has(family)
+}
+
 type Layout = Int where 0 <= it < 4
 
 type Event =
@@ -191,6 +210,7 @@ type Event =
   | upload_bytes(List<u8>)
   | delete(u8)
   | delete_base(u8)
+  | refile(u8)
   | accept_review(u8)
   | cancel_review(u8)
   | pause_all
@@ -217,6 +237,10 @@ fn Bench.play(edit self, event: Event, unused: Int) {
     :upload_bytes(file) => @add(unused, file)
     :delete(choice) => @delete_unless_held(@pick(choice, _ => true) else return)
     :delete_base(choice) => @delete_unless_held(@pick(choice, row => row.form is :base) else return)
+    :refile(choice) => {
+      number = @pick(choice, _ => true) else return
+      if not @held.has(number) { @refile(number, unused) }
+    }
     :accept_review(choice) | :cancel_review(choice) => {
       proposal = @review(@pick(choice, _ => true) else return) else return
       @command(proposal, if event is :accept_review(_) { :accept } else { :cancel })

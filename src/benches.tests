@@ -85,6 +85,16 @@ pub fn Bench.delete(edit self, number: Int) {
   _ = @awaiting.swap_remove(number)
 }
 
+pub fn Bench.refile(edit self, from: Int, to: Int) {
+  statement = @statement(from)
+  @change((state, _) => {
+    _ = archive.refile(edit state, key(from), key(to), statement)
+  })
+
+  @files[to] = @files.swap_remove(from) else panic("there's no statement {from}")
+  _ = @awaiting.swap_remove(from)
+}
+
 pub fn Bench.hold(edit self, number: Int) {
   @change((state, _) => state.holds.put(("{number}", "court"), Hold { from: none, through: none }))
   @held.add(number)

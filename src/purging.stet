@@ -1,5 +1,6 @@
 // Carries out a purge. It walks the statements in the order of their keys, which moving between
-// families doesn't change, so each one has a single turn.
+// families doesn't change, so each one has a single turn. One that gets a new key is no longer
+// covered.
 import error
 import time { Date }
 import server/jobs

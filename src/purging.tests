@@ -50,6 +50,17 @@ test "a purge leaves what's uploaded after its order, and the next one takes it"
   expect bench.finish(bench.order_purge(dry_run: false)) == (2, 0)
 }
 
+test "a purge leaves what's refiled after its order, whichever side of its place that lands" {
+  var bench = expired_family(5)
+  id = bench.order_purge(dry_run: false)
+  bench.purge_step(id)
+  expect bench.purge(id).last_key == benches.key(0)
+  bench.refile(1, -1)
+  bench.refile(2, 9)
+  expect bench.finish(id) == (3, 0) and bench.files.keys().sorted() == [-1, 9]
+  expect bench.finish(bench.order_purge(dry_run: false)) == (2, 0)
+}
+
 test "a step deletes fewer statements if they're large" {
   var bench = expired_family(0)
   for i in 0..4 { bench.add(i, samples.noise(i, 3 << 20)) }

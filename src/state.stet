@@ -29,13 +29,13 @@ pub type FileSize = Int where 0 <= it <= max_statement_size
 // A statement's customer, date and file name.
 pub type Key = (Text, time.Date, Text)
 
-// What was uploaded, which never changes.
+// What was uploaded. That never changes, except that a move counts as a later upload for purges.
 pub data Original {
   size: FileSize,
   sha256: [u8; 32],
   media_type: Text,
   uploaded_at: Moment,
-  earlier_purges: Int = 0,  // how many had been ordered by then
+  earlier_purges: Int = 0,  // how many had been ordered when it came to this path
 }
 
 // A family's representative is stored whole, as its base. The others have a row in `deltas`.
