@@ -1,5 +1,6 @@
-// Reads a deletion's If-Match header. `Request.check_preconditions` won't do for that, since it
-// finds a tag even in a malformed list, finds none in a list of over 2 KB, and obeys other headers.
+// Reads the If-Match header of a deletion or a move. `Request.check_preconditions` won't do for
+// that, since it finds a tag even in a malformed list, finds none in a list of over 2 KB, and obeys
+// other headers.
 
 const blanks = ascii_set(" \t")
 const separators = ascii_set(" \t,")

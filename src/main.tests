@@ -1,4 +1,5 @@
 // These tests run the real server on a simulated network, disk and clock.
+import json
 import tasks
 import server/access_test { Customer }
 import server/request_search
@@ -653,6 +654,10 @@ fn set_up(name: Str, person: TestClient) -> Customer {
   _ = scenes.hold(name, "{name}-court", `{"from": "2027-01-01", "through": "2027-12-31"}`)
   _ = admin().get("/purges/{admin().get("/purges").text_at("items.0.id")}")
   expired = "/customers/{name}/statements/2010-01-31"
+  corrected =
+    json.object().put("customer", name).put("date", "2010-02-28").put("name", "{name}.txt")
+  _ = upload("{expired}/{name}-misfiled.txt", name)
+  _ = scenes.move("{expired}/{name}-misfiled.txt", name, corrected.finish())
 
   // Each customer has a family that drifts, and a statement in a family that they all share.
   for i in 0..6 {

@@ -34,10 +34,16 @@ pub fn set_years(years: Int) {
   expect reply.status() == 200 and reply.int_at("years") == years
 }
 
+pub fn etag_of(file: [u8]) -> Text { "\"{codec.hex(sha256.sha256(file))}\"" }
+
 // Deletes a statement as a correction of this file.
 pub fn correct(target: Str, file: [u8]) -> Reply {
-  etag = "\"{codec.hex(sha256.sha256(file))}\""
-  admin().with_header("if-match", etag).delete("{target}?correction=true")
+  admin().with_header("if-match", etag_of(file)).delete("{target}?correction=true")
+}
+
+// Moves a statement, with this file's ETag in If-Match.
+pub fn move(target: Str, file: [u8], body: Str) -> Reply {
+  admin().with_header("if-match", etag_of(file)).post("{target}/move", body)
 }
 
 pub fn is_conflict(reply: Reply, code: Str) -> Bool {

@@ -22,9 +22,11 @@ pub fn add_routes(edit router: http.Router<Text>) {
   router.read("GET /customers/:customer/statements", list)
   router.write("DELETE /customers/:customer/statements/:date/:name", delete)
 
-  // Rebuilding the worst file can take more than the usual 250 ms on a slow machine.
+  // Rebuilding the worst file can take more than the usual 250 ms on a slow machine. A move does
+  // that to check what it saves.
   router.with(http.Options { cpu: 2s }, group => {
     group.stream("GET /customers/:customer/statements/:date/:name", download)
+    group.write("POST /customers/:customer/statements/:date/:name/move", move)
   })
 
   // The worst file takes nearly a second for each of three bases, in the change itself if its plan
@@ -289,4 +291,45 @@ fn delete(
 // The server's own line shortens long names, and is also written for a repeat that does nothing.
 pub fn deleted_line(key: Key, original: Original, caller: Str) -> LogLine {
   "deleted {path_of(key)} etag {codec.hex(original.sha256)} caller {caller}"
+}
+
+// No request's path can have a part that's `.` or `..`, so a statement there would be out of reach.
+type PathPart = Name where it != "." and it != "..", "can't be `.` or `..`"
+
+data NewPath is Json { customer: PathPart?, date: Date?, name: PathPart? }
+
+fn move(
+  admin: Admin,
+  request: Request,
+  customer: Name,
+  date: Date,
+  name: Name,
+  new: NewPath,
+) -> Response {
+  from: Key = (customer, date, name)
+  to: Key = (new.customer else customer, new.date else date, new.name else name)
+  if to == from {
+    fail error.bad_request("The new path is the same as the old.")
+  }
+
+  condition = request.header_bytes("if-match")
+  database.write(request, admin, (state, tx) => {
+    statement = error.found(state.statements.get(from))
+    etag = version_of(statement.original).etag()
+    is_named = condition is some(header) and header != "*" and if_match.accepts(header, etag)
+    if not is_named { fail error.new(412, code: "precondition_failed") }
+
+    if state.statements.has(to) {
+      fail error.conflict("The new path has a statement.", code: "exists")
+    }
+
+    if state.is_held(from) {
+      fail error.conflict("The statement is under a hold.", code: "held")
+    }
+
+    moved = archive.refile(edit state, from, to, statement)
+    hash = codec.hex(moved.original.sha256)
+    tx.log_after_commit("moved {path_of(from)} to {path_of(to)} etag {hash} caller {admin.id}")
+    http.json_of(200, view(to, moved.original))
+  })
 }
