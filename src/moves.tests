@@ -1,11 +1,12 @@
 // These tests move statements to other paths, through the real server.
 import json
+import tasks
 import time
 import server/scenarios { anonymous, becomes_true, checkpoint }
 import ./main
 import ./samples
 import ./scenes {
-  admin, customer, dated, is_conflict, mailer, move, path, restart, set_years, upload,
+  admin, customer, dated, hold, is_conflict, mailer, move, path, restart, set_years, upload,
 }
 
 with scenarios
@@ -205,9 +206,61 @@ test "a retained statement can be moved, and its new date decides how long it's 
 test "a held statement can't be moved to another customer" {
   with_server(() => {
     _ = upload(path("ann"), "wrong")
-    expect scenes.hold("ann", "court") == 201
+    expect hold("ann", "court") == 201
     expect is_conflict(move(path("ann"), "wrong", to_bo), "held")
     expect scenes.release_hold("ann", "court") == 204
     expect move(path("ann"), "wrong", to_bo).status() == 200
+  })
+}
+
+fn to_date(date: Str) -> Text { json.object().put("date", date).finish() }
+
+test "a held statement moves just where each of its holds still covers it" {
+  with_server(() => {
+    set_years(7)
+    (march, april, since) = (dated("ann", "2010-03-31"), dated("ann", "2010-04-01"), checkpoint())
+    _ = upload(march, "wrong")
+    expect hold("ann", "court", `{"from": "2010-03-01", "through": "2010-04-01"}`) == 201
+    expect hold("ann", "tax", `{"from": "2010-03-15"}`) == 201
+    expect hold("ann", "old", `{"through": "2009-12-31"}`) == 201 and hold("bo", "court") == 201
+
+    // Some hold covers each of these, but it could be released while the others stand.
+    for body in [to_date("2010-03-14"), to_date("2010-04-02"), to_date("2009-12-31"), to_bo] {
+      expect is_conflict(move(march, "wrong", body), "held")
+    }
+
+    expect customer("ann").get(march).body == "wrong" and not since.was_logged("moved")
+    expect move(march, "wrong", to_date("2010-04-01")).status() == 200
+    expect move(april, "wrong", `{"name": "joint.txt"}`).status() == 200
+
+    joint = april.replace("checking", "joint")
+    expect is_conflict(scenes.correct(joint, "wrong"), "held")
+    expect_intact("ann", joint, "wrong")
+  })
+}
+
+test "a statement can be moved into a hold, whose refusal comes after the others" {
+  with_server(() => {
+    for owner in ["ann", "cy"] { _ = upload(path(owner), "wrong") }
+    expect hold("bo", "court") == 201 and move(path("ann"), "wrong", to_bo).status() == 200
+    expect is_conflict(admin().delete(path("bo")), "held")
+
+    expect move(path("bo"), "right", `{"customer": "cy"}`).status() == 412
+    expect is_conflict(move(path("bo"), "wrong", `{"customer": "cy"}`), "exists")
+    expect is_conflict(move(path("bo"), "wrong", `{"customer": "ann"}`), "held")
+  })
+}
+
+test "a move that races with a hold never takes away what the hold found" {
+  with_server(() => {
+    ann = customer("ann")
+    _ = upload(path("ann"), "wrong")
+    statuses = simulate(only: [], () => tasks.map_index(2, task => {
+      if task == 0 { return move(path("ann"), "wrong", to_bo).status() }
+      expect hold("ann", "all") == 201
+      ann.get(path("ann")).status()
+    }))
+
+    expect statuses is [200, 404] | [409, 200]
   })
 }

@@ -270,6 +270,15 @@ pub fn State.is_held(self, key: Key) -> Bool {
   false
 }
 
+// Returns whether every hold that covers one path covers the other too.
+pub fn State.keeps_holds(self, from: Key, to: Key) -> Bool {
+  for (_, hold) in @holds.all().under(from.0).to_list() {
+    if hold.covers(from.1) and not (to.0 == from.0 and hold.covers(to.1)) { return false }
+  }
+
+  true
+}
+
 pub fn State.running_purge(self) -> (Text, Purge)? { @purges.find(it => it.running, "") }
 
 pub const database = saved_state.Database<State>.new()
@@ -332,10 +341,10 @@ pub State is saved_state.Stored {
     tx.guard_rule("no purge covers a later upload", uploads_marked)
 
     held_stay = statements.all_changes(before.statements, (key, _, now) => {
-      now is not none or not before.is_held(key)
+      now is not none or not before.is_held(key) or is_moved_within_holds(before, after, key)
     })
 
-    tx.guard_rule("a held statement is never removed", held_stay)
+    tx.guard_rule("a held statement is never removed, or moved out of a hold", held_stay)
 
     protection_fixed =
       period == before.retention and holds.all_changes(before.holds, (_, _, _) => false)
@@ -410,6 +419,15 @@ fn State.may_purge(self, key: Key, now: Moment) -> Bool {
   not purge.order.dry_run
     and purge.order.covers(key, @statement(key).original)
     and retention.standing(@retention, key.1, now) is :expired
+}
+
+// A statement that has left its path is known by its place in its family, which is never reused.
+fn is_moved_within_holds(before: State, after: State, from: Key) -> Bool {
+  was = before.statement(from)
+  (to, now) = after.member_at(was.family, was.position) else return false
+  not before.statements.has(to)
+    and now.original == Original { ..was.original, earlier_purges: now.original.earlier_purges }
+    and before.keeps_holds(from, to)
 }
 
 // Returns whether what's saved under this key has its recorded size, and rebuilds the upload.

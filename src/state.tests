@@ -122,6 +122,39 @@ test "a held statement is never removed, even along with its hold" {
   expect bench.tx.broken_rule is some(broken) and "{broken.text()}".contains("held")
 }
 
+type Escape = nothing | other_customer | other_date | other_upload | onto_its_twin
+
+test "a held statement moves only within its hold, and as the same upload" {
+  escape = each(Escape.all)
+  var bench = benches.drifted(3, 0)
+  (owner, date, _) = key(1)
+  bench.state.holds.put((owner, "court"), Hold { from: date, through: date })
+  to: Key = match escape {
+    :other_customer => ("9", date, "b.txt")
+    :other_date => (owner, date.with_day(30), "b.txt")
+    else => (owner, date, "b.txt")
+  }
+
+  if escape is :onto_its_twin {
+    file = samples.statement(1, 1)
+    archive.add(edit bench.state, edit bench.tx, to, benches.original(file), file, bench.plan(file))
+  }
+
+  var after = copy bench.state
+  if after.statements.get(to) is some(twin) { archive.leave(edit after, to, twin) }
+  _ = archive.refile(edit after, key(1), to, bench.statement(1))
+  if escape is :other_upload {
+    _ = after.statements.update(to, row => row.original.media_type = "image/png")
+  }
+
+  saved_state.run_rules(bench.state, after, edit bench.tx)
+  expect if escape is :nothing {
+    bench.tx.broken_rule is none
+  } else {
+    bench.tx.broken_rule is some(broken) and "{broken.text()}".contains("held")
+  }
+}
+
 test "only an administrator changes what's protected" {
   role = each(0, access.mailer_role, access.admin_role)
   for broken in [

@@ -323,8 +323,8 @@ fn move(
       fail error.conflict("The new path has a statement.", code: "exists")
     }
 
-    if state.is_held(from) {
-      fail error.conflict("The statement is under a hold.", code: "held")
+    if not state.keeps_holds(from, to) {
+      fail error.conflict("That would take the statement out from under a hold.", code: "held")
     }
 
     moved = archive.refile(edit state, from, to, statement)
