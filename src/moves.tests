@@ -264,3 +264,61 @@ test "a move that races with a hold never takes away what the hold found" {
     expect statuses is [200, 404] | [409, 200]
   })
 }
+
+test "whatever fails, a statement is at just one of its paths, and the others are as they were" {
+  set_time_limit(5m)
+  moving = each(0, 1)  // the base, or a member
+  with_server(() => {
+    files = List.filled_by(3, i => samples.statement(1, i))
+    for i, file in files { _ = upload(path("ann", "{i}"), file) }
+    (from, to) = (path("ann", "{moving}"), path("bo", "{moving}"))
+    (ann, savings) = (customer("ann"), admin().get("/savings").body)
+
+    reply = simulate(() => move(from, files[moving], to_bo))
+    restart(:power_loss)
+
+    // A move whose reply was lost may have been saved.
+    is_moved = ann.get(from).status() == 404
+    if reply.end is :status(200) { expect is_moved }
+    if is_moved { expect_intact("bo", to, files[moving]) } else { expect list_of("bo") == "[]" }
+    for i, file in files {
+      if i != moving or not is_moved { expect_intact("ann", path("ann", "{i}"), file) }
+    }
+
+    expect admin().get("/savings").body == savings
+  })
+}
+
+test "of the writes that race for a statement or for its new path, one wins" {
+  with_server(() => {
+    _ = upload(path("ann"), "wrong")
+    statuses = simulate(only: [], () => tasks.map_index(4, task => match task {
+      0 => move(path("ann"), "wrong", to_bo).status()
+      1 => move(path("ann"), "wrong", `{"customer": "cy"}`).status()
+      2 => scenes.correct(path("ann"), "wrong").status()
+      else => upload(path("bo"), "right").status()
+    }))
+
+    expect statuses is [200, 404, 404, 409]
+      | [404 | 409, 200, 404, 201]
+      | [404 | 409, 404, 204, 201]
+    expect list_of("ann") == "[]" and (list_of("cy") != "[]") == (statuses[1] == 200)
+    expect_intact("bo", path("bo"), if statuses[0] == 200 { "wrong" } else { "right" })
+  })
+}
+
+test "on a full disk, even a large base and large differences can be moved" {
+  with_server(() => {
+    base = samples.noise(1, 2 << 20)
+    files = [copy base, concat([base[..1 << 20], samples.noise(2, 1 << 20)])]
+    for i, file in files { _ = upload(path("ann", "{i}"), file) }
+    expect admin().get("/savings").int_at("families") == 1
+
+    scenes.set_free_space(0)
+    expect upload(path("cy"), samples.noise(3, 100_000)).status() == 507
+    for i, file in files {
+      expect move(path("ann", "{i}"), file, to_bo).status() == 200
+      expect_intact("bo", path("bo", "{i}"), file)
+    }
+  })
+}

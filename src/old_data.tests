@@ -68,6 +68,23 @@ test "an earlier build's base can be deleted, and is freed" with scenarios {
   })
 }
 
+test "an earlier build's base and its member can be moved" with scenarios {
+  with_old_data(() => {
+    savings = admin().get("/savings").body
+    for i in 0..2 {
+      expect scenes.move(path("ann", "{i}"), old_files.file(i), `{"customer": "bo"}`).status()
+        == 200
+    }
+
+    bo = scenes.customer("bo")
+    for i in 0..2 {
+      expect bo.get(path("bo", "{i}")).bytes() == old_files.file(i)
+    }
+
+    expect admin().get("/savings").body == savings
+  })
+}
+
 test "an earlier build's archive has no period and no holds, and can be purged" with scenarios {
   with_old_data(() => {
     expect admin().get("/retention").body == `{"years":null}`

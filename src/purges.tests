@@ -236,6 +236,30 @@ test "a purge leaves a later upload, even if the clock has been set back" {
   })
 }
 
+test "a purge treats a moved statement as a later upload" {
+  with_server(() => {
+    upload_two_years(400)
+    purge = begin_slow_purge()
+
+    // One comes into the purge's dates, ahead of it. The other was waiting for its turn.
+    moves = [(owner(0), "2011-01-31", "zz"), (owner(399), "2010-01-31", "zy")]
+    for (from, date, to) in moves {
+      body = json.object().put("customer", to).put("date", "2010-06-30").finish()
+      expect scenes.move(dated(from, date), file_of(from, date), body).status() == 200
+    }
+
+    restart(:kill)
+    expect admin().get(purge).text_at("status") == "running"
+    set_disk_fault(:ok)
+    expect finish(purge) == (399, 0)
+    for (from, date, to) in moves {
+      expect customer(to).get(dated(to, "2010-06-30")).bytes() == file_of(from, date)
+    }
+
+    expect finish(order_purge()) == (2, 0)
+  })
+}
+
 test "of two purges that are ordered together, one runs" {
   with_server(() => {
     upload_two_years(100)

@@ -2,7 +2,7 @@
 import server/scenarios { becomes_true, set_disk_fault, wait }
 import ./main
 import ./samples
-import ./scenes { Stop, admin, customer, path, restart, upload }
+import ./scenes { Stop, admin, customer, move, path, restart, upload }
 
 with scenarios
 
@@ -82,6 +82,35 @@ test "a paused conversion stays paused after a restart, and resumes from its pla
 
     resumed = admin().post("{proposal}/accept", "")
     expect resumed.json_at("conversion") == paused.json_at("conversion")
+    expect_converted(family, proposal, stored_before)
+  })
+}
+
+test "a proposal follows its candidate's move, and converts a member that moved while it paused" {
+  with_drifted_family((family, proposal) => {
+    (waiting, stored_before) =
+      (admin().get(proposal), admin().get("/savings").int_at("stored_bytes"))
+    name = waiting.text_at("candidate").trim_prefix(path("ann", ""))
+    candidate = name.to_int() else panic("each statement is named by its number")
+    expect move(path("ann", name), file(candidate), `{"customer": "bo"}`).status() == 200
+    wait(1m)
+    expect admin().get(proposal).text_at("status") == "proposed"
+    expect admin().get(proposal).body == waiting.body.replace(path("ann", name), path("bo", name))
+
+    slow_down()
+    expect admin().post("{proposal}/accept", "").status() == 200
+    expect admin().post("{proposal}/pause", "").text_at("status") == "paused"
+    last = count - 2
+    expect last != candidate and percent_done(proposal) < 90
+    expect move(path("ann", "{last}"), file(last), `{"customer": "bo"}`).status() == 200
+    expect admin().post("{proposal}/accept", "").status() == 200
+    expect becomes_true(5m, () => admin().get(proposal).text_at("status") == "done")
+
+    for i in [candidate, last] {
+      expect customer("bo").get(path("bo", "{i}")).bytes() == file(i)
+      expect move(path("bo", "{i}"), file(i), `{"customer": "ann"}`).status() == 200
+    }
+
     expect_converted(family, proposal, stored_before)
   })
 }
