@@ -55,6 +55,17 @@ fn main() {
   check(too_large.status() == some(413), "one more byte is refused")
   timed("read", () => check_all(files, 0))
 
+  savings = admin().get("/savings").body
+  for (from, to) in [("ann", "cy"), ("cy", "ann")] {
+    for i, file in files {
+      route: Url = "/customers/{from}/statements/2027-01-31/{i}/move"
+      timed("move {i}", () => server.move(route, file, "\{\"customer\": \"{to}\"}"))
+    }
+  }
+
+  check(admin().get("/savings").body == savings, "moves leave the savings alone")
+  check_all(files, 0)
+
   family = read("/families").at("items").item(0).at("id").text()
   check(read("/families/{family}").at("statements").int() == 7, "all but the zeros are one family")
   _ = admin().post("/families/{family}/review", :empty)

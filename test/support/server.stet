@@ -1,9 +1,11 @@
 // Starts the built server for a script, and calls it. The script is given the program's path in
 // PROGRAM, a free port in PORT, and its address in URL.
+import codec
 import error
 import exec
 import json
 import settings
+import sha256
 import tasks
 import web
 
@@ -48,6 +50,13 @@ pub fn put(file: [u8]) -> web.Request {
 
 pub fn with_json(method: Literal, body: Str) -> web.Request {
   web.Request { method, body: :json(body) }
+}
+
+// Sends a move to `route`, for a statement that has these bytes.
+pub fn move(route: Url, file: [u8], body: Str) {
+  etag = "\"{codec.hex(sha256.sha256(file))}\""
+  request = web.Request { method: "POST", headers: [("if-match", etag)], body: :json(body) }
+  _ = admin().request(route, request)
 }
 
 pub fn read(at: Url) -> json.Doc { admin().get(at).json() }
