@@ -202,6 +202,18 @@ pub fn leave(edit state: State, key: Key, statement: Statement) {
 // which is all that families and proposals know it by. No purge so far covers it there.
 pub fn refile(edit state: State, from: Key, to: Key, statement: Statement) -> Statement {
   proved require state.statements.row(from) == statement and state.statements.row(to) is none
+  claim if books.are_right(old state) { books.are_right(state) }
+  claim contents.is_moved(old state, state, from, to) and state.statements.row(to) == result
+  claim result.original.earlier_purges == state.purges.size()
+  claim every key: Key {
+    if key != from and key != to {
+      state.statements.row(key) == (old state).statements.row(key)
+        and contents.is_unharmed(old state, state, key)
+    }
+  }
+
+  // So the savings, the families and the proposals are as they were.
+  claim identical(state, State { ..old state, statements: state.statements, deltas: state.deltas })
 
   var moved = copy statement
   moved.original.earlier_purges = state.purges.size()

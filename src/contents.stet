@@ -1,7 +1,7 @@
 // What it means for the archive to hold a file, and for a change to leave it unharmed. This is only
 // for proofs. `archive.read_range` is proved to return the file that's held.
 import ./bases
-import ./state { Key, State, Statement }
+import ./state { Key, Original, State, Statement }
 
 // Whether these rows store `file`, with `base` as their family's base.
 pub spec fn stores(state: State, key: Key, statement: Statement, file: [u8], base: [u8]) -> Bool {
@@ -32,4 +32,19 @@ pub spec fn all_unharmed(before: State, after: State) -> Bool {
 
 pub spec fn others_unharmed(before: State, after: State, changed: Key) -> Bool {
   every key: Key { key == changed or is_unharmed(before, after, key) }
+}
+
+// Whether a change took the statement under one key to another that was free, as the same upload.
+pub spec fn is_moved(before: State, after: State, from: Key, to: Key) -> Bool {
+  before.statements.row(from) is some(was)
+    and before.statements.row(to) is none
+    and after.statements.row(from) is none
+    and after.statements.row(to) is some(now)
+    and now.family == was.family
+    and now.position == was.position
+    and now.form == was.form
+    and now.original == Original { ..was.original, earlier_purges: now.original.earlier_purges }
+    and every file: List<u8> {
+      if holds(before, from, file) { holds(after, to, file) }
+    }
 }

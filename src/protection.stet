@@ -4,11 +4,20 @@
 import time { Date }
 import ./state { Key, PurgeOrder, State, Years }
 
+// Whether the statement's customer has a hold of this name, which covers it.
+spec fn is_held_by(state: State, key: Key, name: Text) -> Bool {
+  state.holds.row((key.0, name)) is some(hold)
+    and (if hold.from is some(first) { first <= key.1 })
+    and (if hold.through is some(last) { key.1 <= last })
+}
+
 pub spec fn is_held(state: State, key: Key) -> Bool {
-  any name: Text {
-    state.holds.row((key.0, name)) is some(hold)
-      and (if hold.from is some(first) { first <= key.1 })
-      and (if hold.through is some(last) { key.1 <= last })
+  any name: Text { is_held_by(state, key, name) }
+}
+
+pub spec fn keeps_holds(state: State, from: Key, to: Key) -> Bool {
+  every name: Text {
+    if is_held_by(state, from, name) { to.0 == from.0 and is_held_by(state, to, name) }
   }
 }
 

@@ -272,7 +272,10 @@ pub fn State.is_held(self, key: Key) -> Bool {
 
 // Returns whether every hold that covers one path covers the other too.
 pub fn State.keeps_holds(self, from: Key, to: Key) -> Bool {
-  for (_, hold) in @holds.all().under(from.0).to_list() {
+  claim result == protection.keeps_holds(self, from, to)
+
+  for (id, hold) in @holds.all().under(from.0).to_list() {
+    prove @holds.row((from.0, id.1)) == hold
     if hold.covers(from.1) and not (to.0 == from.0 and hold.covers(to.1)) { return false }
   }
 
@@ -399,7 +402,11 @@ pub State is saved_state.Stored {
 
       proved require if books.are_right(before) {
         every key: Key {
-          not (protection.is_held(before, key) and protection.is_removed(before, after, key))
+          if protection.is_held(before, key) and protection.is_removed(before, after, key) {
+            any to: Key {
+              contents.is_moved(before, after, key, to) and protection.keeps_holds(before, key, to)
+            }
+          }
         }
       }
 

@@ -306,6 +306,17 @@ fn move(
   name: Name,
   new: NewPath,
 ) -> Response {
+  claim before archive.refile(_, source, target, _) {
+    source == (customer, date, name)
+      and target == (new.customer else customer, new.date else date, new.name else name)
+  }
+
+  // A move is a correction, so it names its statement's ETag.
+  claim before archive.refile(_, _, _, stored) {
+    request.header_bytes(http.HeaderToRead.of("if-match")) is some(sent)
+      and sent.contains(version_of(stored.original).etag())
+  }
+
   from: Key = (customer, date, name)
   to: Key = (new.customer else customer, new.date else date, new.name else name)
   if to == from {
@@ -314,6 +325,7 @@ fn move(
 
   condition = request.header_bytes("if-match")
   database.write(request, admin, (state, tx) => {
+    if not access.may_delete(tx) { panic("only administrators reach this route") }
     statement = error.found(state.statements.get(from))
     etag = version_of(statement.original).etag()
     is_named = condition is some(header) and header != "*" and if_match.accepts(header, etag)
