@@ -115,10 +115,11 @@
   stored again. Until they all have been, the old family is listed with no representative.
 - A deleted base can't be fetched from the moment it's deleted. Its bytes go once the statements
   that depend on it have moved, which starts at once.
-- On a full disk, uploads get 507, and downloads, deletions and purges go on. But deleting a shared
-  base of over about 600 KB may get 507, which harms nothing. It can go once there's room, or after
-  its members. A purge removes such a base anyway, after a few seconds, and its members move once
-  there's room. Its successor is chosen then, so an upload just before may found a second family for
-  that layout. The same can happen if a purge's step is over 2 s late for any other reason.
+- On a full disk, uploads get 507, and downloads, moves, deletions and purges go on. But deleting a
+  shared base of over about 600 KB may get 507, which harms nothing. It can go once there's room, or
+  after its members. A purge removes such a base anyway, after a few seconds, and its members move
+  once there's room. Its successor is chosen then, so an upload just before may found a second
+  family for that layout. The same can happen if a purge's step is over 2 s late for any other
+  reason.
 - Deleted bytes can stay in the store's files until it next merges them.
 - The sizes that administrators see count bases and differences, and not the store's own overhead.

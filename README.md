@@ -3,7 +3,8 @@
 An HTTP service that keeps bank statements. It finds families of nearly identical files by their
 sampled fingerprints, stores one *base* for each family, and stores the rest as copy instructions
 and differing bytes. When a layout drifts, it proposes a better base, and converts to it in steps.
-Administrators can set a retention period, place legal holds, and purge what has expired.
+Administrators can move a misfiled statement, set a retention period, place legal holds, and purge
+what has expired.
 
 ## Running it
 
@@ -34,6 +35,7 @@ PORT and DATA default to 127.0.0.1, 8080 and `data`. In another terminal:
 | `PUT /customers/:customer/statements/:date/:name` | mailer, admin | Stores a file of up to 8 MiB. The same bytes again get 200, and others get 409 |
 | `GET` the same path | that customer | Downloads it. Takes Range, If-Range and If-None-Match |
 | `DELETE` the same path | admin | Deletes it. Takes If-Match, with the ETag, which is the list's `sha256` in double quotes. A retained one needs that ETag and `?correction=true` |
+| `POST` the same path with `/move` | admin | Moves it to any of the `customer`, `date` and `name` in a JSON object. Needs its ETag in If-Match. Gets 409 if the new path is taken, or is outside one of the statement's holds |
 | `GET /customers/:customer/statements?from=&through=` | that customer, admin | Lists statements between two dates, inclusive |
 | `POST`, `DELETE /customers/:customer/key` | admin | Issues the customer's key, in place of any other, or revokes it |
 | `GET /savings`, `/families`, `/families/:id` | admin | Shows the space saved, in all and by each family |
@@ -59,16 +61,19 @@ that the write was done. A statement that really went also gets a line like this
     deleted /customers/ann/statements/2027-01-31/checking.txt etag "8810ad58…" caller admin:root
 
 A correction's line ends with `as a correction`. A purged statement's names the administrator who
-ordered the purge, and ends with `purge` and its id. The period and holds have lines too:
+ordered the purge, and ends with `purge` and its id. A path of over 63 bytes is in double quotes.
+Moves, the period and holds have lines too:
 
+    moved /customers/ann/statements/2027-01-31/a.txt to /customers/bo/statements/2027-01-31/a.txt etag "8810ad58…" caller admin:root
     set retention years 7 was none caller admin:root
     placed hold /customers/ann/holds/court from 2010-02-28 through any caller admin:root
     released hold /customers/ann/holds/court from 2010-02-28 through any caller admin:root
 
-After restoring a backup, repeat those lines and the deletions in order. Send each deletion with its
-ETag in If-Match, which spares any later version, and a correction with `?correction=true` too. A
-purge that was running when the backup was taken goes on as soon as the server starts, without the
-holds that came later, so prefer a backup that was taken while none ran.
+After restoring a backup, repeat those lines and the deletions in order. Send each deletion or move
+with its ETag in If-Match, which spares any later version, and a correcting deletion with
+`?correction=true` too. A purge that was running when the backup was taken goes on as soon as the
+server starts, without the holds and moves that came later, so prefer a backup that was taken while
+none ran.
 
 A crash just after a change can lose its lines, so check the last attempts before one. For a purge,
 that's the `deleted` lines of its latest step, which has 64 at most. Its counts are still right.
@@ -98,10 +103,12 @@ slower among 95.
 - The books are right. The counts and sizes that are saved for each family and for the archive add
   up to the bases and differences that are stored, and none of those goes uncounted.
 - A family keeps all of its base's pages while it has members, and they go with the last one.
-- A statement that's there before and after a change still has the same bytes.
-- A held statement is never removed.
-- Only an administrator's change removes a statement, or a step of a running purge that isn't a dry
-  run. That removes only expired statements, dated through its day and marked as uploaded before it.
+- A path that has a statement before and after a change still has the same bytes.
+- A held statement is never removed. It leaves its path only for one that each of its holds covers,
+  and has the same bytes there.
+- Only an administrator's change takes a statement from its path, or a step of a running purge that
+  isn't a dry run. That removes only expired statements, dated through its day and marked as
+  uploaded before it.
 
 **Proved of single operations:**
 - A deletion removes its statement, and leaves every other with the same bytes, even if it was their
@@ -110,6 +117,10 @@ slower among 95.
   the one that it removes.
 - The deletion route removes a retained statement only with `?correction=true`, and an If-Match that
   contains its ETag.
+- A move takes its statement from the path that was named to the one that was asked for, which was
+  free. It keeps its bytes, hash, media type, upload time and place in its family, and is marked as
+  coming after every purge so far. No other statement changes, nor any family, proposal or total.
+- The move route moves a statement only with an If-Match that contains its ETag.
 - When a statement's turn comes, a purge removes it if it's covered, expired and not held, and
   otherwise leaves it as it was. Every statement that a step doesn't remove keeps its bytes.
 - The differences that are worked out for a file describe exactly that file, and the search for a
@@ -137,10 +148,11 @@ below cover that. Nothing is claimed about how long a reply takes.
 - A base doesn't change or go while its family has members.
 - Saved differences are smaller than their file.
 - A statement isn't replaced, and the totals move with the rows.
-- None is removed while it's held, or except by an administrator or a purge that covers it.
+- None is removed while it's held, or except by an administrator or a purge that covers it. None is
+  moved out from under a hold.
 - Only an administrator sets the period, places or releases a hold, or orders a purge.
 - A purge's order never changes, it stays as it ended, and its `deleted` moves with the statements
-  that it removes. Each upload is marked as coming after every purge so far.
+  that it removes. Each upload or move is marked as coming after every purge so far.
 
 **Only tested:**
 - Refusing an upload whose body is only part of a file, or is encoded.
@@ -148,8 +160,10 @@ below cover that. Nothing is claimed about how long a reply takes.
   and accepts a good one.
 - Sign-in, each route's role, and turning what's read into a reply, such as a download's headers or
   the administrators' reports.
-- The order of a deletion's refusals, when a purge is refused, and that a hold can't be seen by a
-  customer or a mailer.
+- The order of a deletion's or a move's refusals, when a purge is refused, and that a hold can't be
+  seen by a customer or a mailer.
+- That a crash leaves a moved statement at just one of its paths, since a move is one change to the
+  store, and that a request can reach any path that a move accepts.
 - That a purge gives each statement one turn, and its counts of those that it spared or would delete.
 - What the log says, and that it holds no token, key or statement.
 - That a list is complete, and that its cursor and the other routes say nothing of other customers.
@@ -160,8 +174,8 @@ below cover that. Nothing is claimed about how long a reply takes.
 The tests compare generated histories with a plain archive, and simulate crashes, power failures,
 full and failing disks, and races. test/largest.stet runs the built server on 8 MiB files,
 test/long_mailing.stet on 100,100 uploads with idempotency keys, test/purge.stet on a purge of half of
-40,000 statements, slow/shared_fonts.stet on 14 layouts that differ by 1%, and slow/million.stet on a
-million statements.
+40,000 statements, test/move.stet on a move during a purge, slow/shared_fonts.stet on 14 layouts that
+differ by 1%, and slow/million.stet on a million statements.
 
 In the last, on four cores, 20.2 GB of statements came to 239 MB of bases and differences, in a
 data folder of about 650 MB. The server took 2,300 uploads a second, in about 110 MB of memory.
@@ -169,3 +183,5 @@ Later runs took 1,700 to 5,900 a second, so the speed varies a good deal from ru
 
 With `CUSTOMERS=100000`, test/purge.stet purges half of 200,000 statements, with their base. That
 took 43 s, and freeing the base 20 s more. With 20 layouts, the purge took about 90 s.
+
+Moving an 8 MiB statement took 13 to 35 ms, and 140 ms for the one with the most differences.
