@@ -100,73 +100,82 @@ slower among 95.
 ## How sure it is
 
 **Proved for every route and job,** including any that's added later:
-- The books are right. The counts and sizes that are saved for each family and for the archive add
-  up to the bases and differences that are stored, and none of those goes uncounted.
-- A family keeps all of its base's pages while it has members, and they go with the last one.
-- A path that has a statement before and after a change still has the same bytes.
-- A held statement is never removed. It leaves its path only for one that each of its holds covers,
-  and has the same bytes there.
-- Only an administrator's change takes a statement from its path, or a step of a running purge that
-  isn't a dry run. That removes only expired statements, dated through its day and marked as
-  uploaded before it.
+- The saved counts and sizes, for each family and for the archive, add up to the bases and
+  differences that are stored. None of those goes uncounted.
+- A family's base is kept whole while the family has members, and goes with the last one.
+- While a statement stays at its path, its bytes never change.
+- A held statement is never removed. It can only be moved, with the same bytes, to a path that each
+  of its holds covers.
+- Only an administrator or a running purge takes a statement from its path.
+- A purge removes only expired statements that are dated through its day, and are marked as uploaded
+  before it. A dry run removes none.
 
 **Proved of single operations:**
-- A deletion removes its statement, and leaves every other with the same bytes, even if it was their
-  base. Accepting a proposal, and each step of a conversion or of freeing a base, loses nothing.
-- A deletion with If-Match removes a statement only if the header is `*`, or contains the ETag of
-  the one that it removes.
-- The deletion route removes a retained statement only with `?correction=true`, and an If-Match that
-  contains its ETag.
-- A move takes its statement from the path that was named to the one that was asked for, which was
-  free. It keeps its bytes, hash, media type, upload time and place in its family, and is marked as
-  coming after every purge so far. No other statement changes, nor any family, proposal or total.
-- The move route moves a statement only with an If-Match that contains its ETag.
-- When a statement's turn comes, a purge removes it if it's covered, expired and not held, and
-  otherwise leaves it as it was. Every statement that a step doesn't remove keeps its bytes.
-- The differences that are worked out for a file describe exactly that file, and the search for a
-  base offers only those that are smaller than it.
-- An upload's rows describe the bytes that were sent, provided that the base it was compared with
-  hasn't changed since.
-- If a statement's rows describe a file, reading any range gives exactly that range of it, and
-  takes one base. The part of the base that's read has all that the range copies.
+- A deletion removes its statement, and every other keeps its bytes, even if that was their base.
+- A deletion with If-Match removes a statement only if the header is `*`, or contains its ETag.
+- Deleting a retained statement needs `?correction=true`, and an If-Match that contains its ETag.
+  That goes by its present date, which a move can change.
+- A move needs an If-Match that contains the statement's ETag, and a new path that's free.
+- A move takes the statement that was named to the path that was asked for. It keeps its bytes, hash,
+  media type, upload time and place in its family, and is marked as uploaded after every purge so
+  far. No other statement changes, nor any family, proposal or total.
+- When a purge that isn't a dry run reaches a statement, it removes it if it's covered, expired and
+  not held. Every statement that it doesn't remove keeps its bytes.
+- A file's differences describe exactly that file, and the search for a base offers only those that
+  are smaller than it.
+- An upload stores the bytes that were sent, unless its base changed after the two were compared.
+  The first two checks below cover that case.
+- Reading any range of a stored file gives exactly those bytes, and takes at most one base.
+- No statement is lost or altered by accepting a proposal, converting a family, or moving the
+  members of a deleted base.
 - Pausing and resuming keep a conversion's place, and no command restarts a proposal that has ended.
 - Saving a review's result leaves alone every proposal that has been accepted or has ended.
-- A download succeeds only for the customer in its path, and a list only for that customer or an
-  administrator.
-- What a download reads from the store, or its refusal, depends on that one upload, and not on any
-  other statement or on how it's stored. Each item of a list is one of that customer's.
+- A download succeeds only for the customer in its path. A list succeeds only for that customer or an
+  administrator, and has only that customer's statements.
+- What a download finds, or why it's refused, depends on that one upload. It doesn't depend on any
+  other statement, or on how this one is stored.
 
-**Where the proofs stop.** They cover calls that return, so they don't say that a request succeeds,
-or that nothing panics. They trust the store's library. They start from right books (src/books.stet),
-which a new archive is proved to have, and nothing audits a data folder as a whole. An upload is
-compared with its base before its change begins, and no proof spans the two, so the first two checks
-below cover that. Nothing is claimed about how long a reply takes.
+**Where the proofs stop:**
+- They go by the holds, the period and the purge's order as they're saved, and by the server's clock.
+  That what's saved is what the administrator asked for, such as a hold's dates or a dry run, is only
+  tested.
+- They say what a deletion, a move or an upload does when it's carried out. That a good request is
+  carried out, that its reply says so truly, and that nothing panics, are only tested.
+- They say nothing of how long a request takes, or of how well a base is chosen. REVIEWS.md has a
+  known fault in each.
+- They trust the store's library, and assume that the saved counts and sizes were right to begin
+  with (src/books.stet). That's proved for a new archive, but nothing audits an existing data folder.
+  They don't cover restoring a backup, which loses later holds.
 
 **Checked on every change,** which saves nothing if a check fails:
 - Each statement that's saved or moved rebuilds to its upload's SHA-256. A whole download is
   checked against that too.
 - A base doesn't change or go while its family has members.
 - Saved differences are smaller than their file.
-- A statement isn't replaced, and the totals move with the rows.
-- None is removed while it's held, or except by an administrator or a purge that covers it. None is
-  moved out from under a hold.
+- A statement is never replaced by another, and the totals change by just what was added or removed.
+- No statement is removed while it's held, or moved out from under a hold. Only an administrator, or
+  a purge that covers it, removes one.
 - Only an administrator sets the period, places or releases a hold, or orders a purge.
-- A purge's order never changes, it stays as it ended, and its `deleted` moves with the statements
-  that it removes. Each upload or move is marked as coming after every purge so far.
+- A purge's order never changes, and one that has ended stays as it ended. Unless it's a dry run, its
+  `deleted` counts just the statements that it removed.
+- Each upload or move is marked as coming after every purge so far.
 
 **Only tested:**
 - Refusing an upload whose body is only part of a file, or is encoded.
 - That an ETag is its statement's SHA-256, and that If-Match refuses a weak tag or a malformed list,
   and accepts a good one.
-- Sign-in, each route's role, and turning what's read into a reply, such as a download's headers or
-  the administrators' reports.
+- Sign-in, revoking a key, and each route's role.
+- Reading a Range header, and turning what's read into a reply, such as a download's body and headers
+  or the administrators' reports.
 - The order of a deletion's or a move's refusals, when a purge is refused, and that a hold can't be
   seen by a customer or a mailer.
-- That a crash leaves a moved statement at just one of its paths, since a move is one change to the
-  store, and that a request can reach any path that a move accepts.
-- That a purge gives each statement one turn, and its counts of those that it spared or would delete.
+- That a crash leaves a moved statement at just one of its paths, and that a request can reach any
+  path that a move accepts.
+- That a purge reaches every statement just once, that canceling stops it, and its counts of those
+  that it spared or would delete.
 - What the log says, and that it holds no token, key or statement.
-- That a list is complete, and that its cursor and the other routes say nothing of other customers.
+- That a list has just the statements between its dates, and that its cursor and the other routes say
+  nothing of other customers.
 - Finding similar files, when reviews happen, the quality of proposals, and withdrawing stale ones.
 - That conversions, deletions and purges finish, and go on from their place after a restart.
 - That this build reads the data that the first one saved (test/support/old_data).
