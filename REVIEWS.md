@@ -67,3 +67,80 @@ All of it was through the built server.
 - A second server on the same data, and a table or journal cut short. Each refuses to start.
 
 I didn't try a full disk, or a change of the clock.
+
+## 2027-01-09, a second review, at 1d572eb
+
+This looked where the first didn't: many layouts in one mailing, the clock, a full disk and damaged
+files. Three bugs, two of space and one that stalls background work. No statement was lost, altered
+or shown to the wrong caller. The code is the same as at the first review, so its two bugs stand.
+
+### Bugs
+
+**1. When 20 layouts are mixed in a mailing, the archive is 148 times too large, and no proposal
+stands.**
+- Input: each file is the same 4,000 random bytes, then 16,000 random bytes that belong to its
+  layout, then a line such as `Customer 17`. On a new archive, upload 5,000, one at a time, where
+  customer `i` has layout `i % 20`. Then ask for a review of the family. Nothing is deleted.
+- Right answer: proposals that lead to 20 families and about 0.5 MB. Each statement is nearly
+  identical to 249 others, and SPEC.md says that such families are discovered. Uploaded a layout at a
+  time, as many such files got 19 proposals, and came to 512,654 bytes. NOTES.md lets a review miss
+  "drift that's thinly spread", but here 95% of the members have the wrong base.
+- What it did: one family, with `stored_bytes` 76,191,130. Five proposals were made and canceled
+  during the upload, and further reviews made none. So an administrator has nothing to accept, and
+  nothing says that 99% of that space could be saved.
+- With each customer's layout drawn at random, I accepted every proposal, and reviewed every family,
+  until no more came. Four runs of five ended at 51 to 77 MB, and one at 0.5 MB. With 40 layouts, both
+  runs ended at over 76 MB. With 12, both came out right.
+
+**2. With text, conversions scatter 20 layouts over hundreds of families, and most stay large.**
+- Input: each file is a customer's line, 16,000 bytes of random words that belong to its layout, five
+  rows of transactions (60 bytes each, with a random date, reference and amount), and 4,000 bytes of
+  small print that all share. On a new archive, upload 1,000 of each of 20 layouts, a layout at a
+  time, so that they aren't mixed as in bug 1. Accept each proposal, and let it finish. When none is
+  left, review every family, and go on until that brings none in 30 s.
+- Right answer: about 20 proposals, and 6 or 7 MB. On an archive where each layout already had its
+  base, 20,000 such statements took 7.2 MB as they arrived. NOTES.md lets any statement move if it
+  gets smaller, but no owner would want to approve hundreds of conversions for this result.
+- What it did: three runs took 123, 247 and 180 proposals, and ended at 142, 98 and 90 MB, down from
+  310 MB. Each run's first conversion moved 6,200 to 8,400 statements, though a layout has just 1,000.
+- It depends on the order of approvals. Accepting all that were waiting at once took 115 to 150, and
+  ended at 26 to 43 MB. With the layouts mixed at random, it took 278, and ended at 206 MB.
+
+**3. Setting the clock back stalls purges, conversions and the freeing of a base, for as long as the
+step back.** I saw this in scenes that run the committed `main` on the simulated clock.
+- Input: set 7 years, upload 400 statements dated 2010-01-31, and order a purge through 2010-12-31.
+  Before it has finished, `move_clock(-24h)`, as when a fast clock is put right. A slow disk, until
+  the clock has moved, keeps it from finishing first.
+- Right answer: it's done in seconds. The statements are expired by either clock.
+- What it did: it was still `running`, with `deleted` 0, after 70 minutes and a restart. It was done
+  a day later. An accepted proposal likewise stayed `converting` at 0% for 23 hours, through a pause,
+  a resume and a restart, and had finished two hours after that.
+- Deleting a base while the clock is a year fast, and putting it right at once, left 398 members on
+  the deleted base two days later. NOTES.md says that their move "starts at once". Until it ends, the
+  deleted statement's bytes are kept, and there's no route to hurry it.
+
+### For the owner to decide
+1. **`POST /purges?dry_run=true` really purges.** With `{"through": "2010-12-31"}` as the body, it got
+   202, and deleted the statement. README.md puts `dry_run` in the body, where a misspelling gets 400,
+   but a deletion's `correction=true` goes in the query, so the slip is easy. It can't be undone.
+   Should a purge refuse a query?
+2. **A cursor that isn't valid starts a list again.** A customer's list with `?cursor=zz` got 200 and
+   the first page, so a client that mangles one sees statements twice, with no error.
+3. **The largest statements need much more memory than the 110 MB in README.md.** With
+   `STET_MEMORY=256M`, 16 of 20 uploads of 8 MB, four at a time, got 500 or 507. With 1G, all were saved.
+
+### What I tried, and found right
+- In a scene, on a full disk: a repeated upload, a hold, a new key, a move and a purge of 400, with a
+  kill and a power failure, and then an upload once there was room.
+
+The rest was through the built server.
+- Bits flipped in two table files. Of 30,000 downloads by range, 4 got 500, and none had wrong bytes.
+  A data folder that's reached through a link.
+- Purges of 20,000 that were uploaded in the order of their paths, in reverse and at random, and one
+  across 55 clean restarts. Each counted and logged all 20,000. A purge past 2,000 holds.
+- 300 text statements of 8 MB in one family, with their reviews. Deleting two of four such bases kept
+  other uploads waiting for a second at most. 100,000 unrelated files, at a nearly steady speed.
+- Chunked uploads at and over the limit, and one cut short. A gzip transfer coding, HEAD, If-Range,
+  odd dates and periods, and an idempotency key that's reused for another 8 MiB file.
+
+I didn't try a real full disk or a real clock, or the backups that `stet deploy backup` makes.
