@@ -18,10 +18,17 @@ import ./privacy
 import ./proposals
 import ./purges
 import ./purging
+import ./queries
 import ./retention
 import ./reviews
 import ./state { database }
 import ./statements
+
+// No route saves anything with a parameter of its query ignored. Only a deletion takes one.
+claim before saved_state.Database.write(_, request, _, _) inside http.run_route {
+  queries.has_only(request, [])
+    or (statements.delete called and queries.has_only(request, ["correction"]))
+}
 
 fn add_routes(edit router: http.Router<Text>) {
   customer_keys.add_routes(edit router)

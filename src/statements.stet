@@ -234,9 +234,9 @@ fn version_of(original: Original) -> http.Version {
 }
 
 // A Bool would also take `1` or `on`.
-data DeletionOptions is http.Query { correction: Text = "" }
+pub data DeletionOptions is http.Query { correction: Text = "" }
 
-fn delete(
+pub fn delete(
   admin: Admin,
   request: Request,
   customer: Name,
