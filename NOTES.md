@@ -1,9 +1,7 @@
 # Notes
 
 ## Open questions about the spec
-1. May a held statement be moved? The ticket for moves doesn't mention holds, but one that left its
-   hold could then be deleted or purged, against rule 10. For now, it moves only to a path that each
-   of its holds covers too. Any other move gets 409 `held`, until those holds are released.
+None.
 
 ## Rules that must always hold
 1. I get back exactly the bytes that were uploaded, whichever range I ask for.
@@ -25,6 +23,7 @@
 14. A moved statement comes back byte for byte at its new path, and every other statement is as it
     was.
 15. Even after a crash, a moved statement is at one of its two paths, never both or neither.
+16. A request to change something is never carried out with a parameter of its query ignored.
 
 ## Other rules
 - "By range" means both bytes and dates: a download takes a Range header, and a customer's list
@@ -36,6 +35,9 @@
   or `..`.
 - A customer needs no account before statements are uploaded for them. Nothing limits how much
   staff may upload, apart from the disk.
+- A PUT, POST or DELETE gets 400 if its query has a parameter that its route doesn't take, even
+  after a semicolon. Only a statement's deletion takes one, `correction`. That refusal comes after
+  401 and 403, and before a missing statement's 404, or any 409, 412 or 415. Reads ignore them.
 - An upload's body is the whole file. One with a Content-Range gets 400, and one with a
   Content-Encoding other than `identity` gets 415.
 - To correct a statement's bytes, delete it and upload it again. A deletion that may be sent twice
@@ -45,8 +47,8 @@
   stored at that moment. Otherwise it gets 412 and changes nothing, as it does if the header is
   empty, or any part of it is malformed. A weak tag never matches. A missing statement gets 404,
   whatever the header says.
-- A deletion's refusals come in this order: 404, 412, 409 `held`, 409 `retained`. None changes
-  anything.
+- A deletion's refusals come in this order: 400 for its query, 404, 412, 409 `held`, 409
+  `retained`. None changes anything.
 - A statement is retained through its own date plus the period's years, in UTC, and is expired from
   the next day. In a year with no 29 February, the 28th is used. With no period, it's neither.
 - The period can be made longer or shorter, but not unset. Earlier builds' archives open with no
@@ -63,6 +65,7 @@
 - A move's refusals come in this order: 400 for a bad body or the same path, 404, 412, 409 `exists`
   even if the bytes are the same, 409 `held`. None changes anything. A customer or a name that's just
   `.` or `..` is bad in the body too, since no path could reach the statement afterward.
+- A held statement moves only to a path that each of its holds covers too.
 - A hold covers its customer's statements in its inclusive range of dates, even those uploaded or
   moved there later. A date that's left out or null leaves that end open. A held statement can still
   be converted, and its base can still be deleted.

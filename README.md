@@ -51,6 +51,7 @@ PORT and DATA default to 127.0.0.1, 8080 and `data`. In another terminal:
 | `GET /healthz` | anyone | Says that the server is up |
 
 A list takes `limit` and `cursor`, and returns `items` and `next`, which is the next page's cursor.
+A PUT, POST or DELETE gets 400 if its query has any parameter, apart from a deletion's `correction`.
 
 ## The log
 
@@ -109,6 +110,8 @@ slower among 95.
 - Only an administrator or a running purge takes a statement from its path.
 - A purge removes only expired statements that are dated through its day, and are marked as uploaded
   before it. A dry run removes none.
+- No write is saved if its query has a parameter other than a deletion's `correction`. Splitting the
+  query into parameters, and the order of that refusal, are only tested.
 
 **Proved of single operations:**
 - A deletion removes its statement, and every other keeps its bytes, even if that was their base.

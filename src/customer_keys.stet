@@ -3,6 +3,7 @@ import server/auth
 import server/http { Request, Response }
 import server/verbs { Verbs }
 import ./access { Admin }
+import ./queries
 import ./state { CustomerKey, Name, database }
 
 pub fn add_routes(edit router: http.Router<Text>) {
@@ -12,6 +13,7 @@ pub fn add_routes(edit router: http.Router<Text>) {
 
 // A customer has one key, so this ends their earlier one.
 fn issue(admin: Admin, request: Request, customer: Name) -> Response {
+  queries.require_only(request, [])
   token = auth.new_token()
   database.write(request, admin, (state, _) => {
     state.keys.put(customer, CustomerKey { hash: token.hash })
@@ -20,6 +22,7 @@ fn issue(admin: Admin, request: Request, customer: Name) -> Response {
 }
 
 fn revoke(admin: Admin, request: Request, customer: Name) -> Response {
+  queries.require_only(request, [])
   database.write(request, admin, (state, _) => {
     state.keys.remove(customer)
     http.empty(204)

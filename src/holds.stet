@@ -6,6 +6,7 @@ import server/http { Request, Response }
 import server/verbs { Verbs }
 import ./access { Admin }
 import ./listing { Listing, Paging }
+import ./queries
 import ./state { Hold, Name, database }
 
 pub fn add_routes(edit router: http.Router<Text>) {
@@ -37,6 +38,7 @@ fn list(_: Admin, request: Request, paging: Paging) -> Listing<HoldView> {
 data NewHold is Json { from: Date?, through: Date? }
 
 fn place(admin: Admin, request: Request, customer: Name, name: Name, dates: NewHold) -> Response {
+  queries.require_only(request, [])
   if dates.from is some(first) and dates.through is some(last) and last < first {
     fail error.bad_request("`from` is after `through`.")
   }
@@ -59,6 +61,7 @@ fn place(admin: Admin, request: Request, customer: Name, name: Name, dates: NewH
 }
 
 fn release(admin: Admin, request: Request, customer: Name, name: Name) -> Response {
+  queries.require_only(request, [])
   key: (Text, Text) = (customer, name)
   database.write(request, admin, (state, tx) => {
     hold = error.found(state.holds.get(key))

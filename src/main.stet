@@ -24,10 +24,11 @@ import ./reviews
 import ./state { database }
 import ./statements
 
-// No route saves anything with a parameter of its query ignored. Only a deletion takes one.
+// No route saves anything with a parameter of its query ignored. Only a deletion reads one.
 claim before saved_state.Database.write(_, request, _, _) inside http.run_route {
   queries.has_only(request, [])
-    or (statements.delete called and queries.has_only(request, ["correction"]))
+    or (http.has_read<statements.DeletionOptions> called
+      and queries.has_only(request, ["correction"]))
 }
 
 fn add_routes(edit router: http.Router<Text>) {

@@ -6,6 +6,7 @@ import server/verbs { Verbs }
 import ./access { Admin }
 import ./conversions { Command }
 import ./listing { Listing, Paging }
+import ./queries
 import ./reviews
 import ./state { Proposal, State, Status, database }
 import ./statements
@@ -60,6 +61,7 @@ fn show(_: Admin, request: Request, id: Str) -> ProposalView {
 }
 
 fn act(admin: Admin, request: Request, id: Str, command: Command) -> Response {
+  queries.require_only(request, [])
   database.write(request, admin, (state, tx) => {
     proposal = conversions.apply(edit state, edit tx, id, command)
     http.json_of(200, view(state, id, proposal))
@@ -67,6 +69,7 @@ fn act(admin: Admin, request: Request, id: Str, command: Command) -> Response {
 }
 
 fn request_review(admin: Admin, request: Request, id: Str) -> Response {
+  queries.require_only(request, [])
   database.write(request, admin, (state, tx) => {
     _ = error.found(state.families.get(id))
     reviews.request(edit tx, id)

@@ -7,6 +7,7 @@ import server/verbs { Verbs }
 import ./access { Admin }
 import ./listing { Listing, Paging }
 import ./purging
+import ./queries
 import ./state { Purge, PurgeStatus, database }
 
 pub fn add_routes(edit router: http.Router<Text>) {
@@ -53,6 +54,7 @@ fn show(_: Admin, request: Request, id: Str) -> PurgeView {
 data NewPurge is Json { through: Date, dry_run: Bool = false }
 
 fn order(admin: Admin, request: Request, new: NewPurge) -> Response {
+  queries.require_only(request, [])
   database.write(request, admin, (state, tx) => {
     (id, purge) = purging.begin(edit state, edit tx, new.through, new.dry_run)
     http.json_of(202, view(id, purge))
@@ -60,6 +62,7 @@ fn order(admin: Admin, request: Request, new: NewPurge) -> Response {
 }
 
 fn cancel(admin: Admin, request: Request, id: Str) -> Response {
+  queries.require_only(request, [])
   database.write(request, admin, (state, _) => {
     var purge = error.found(state.purges.get(id))
     if purge.status is :done {

@@ -5,6 +5,7 @@ import server/http { Request, Response }
 import server/verbs { Verbs }
 import ./access { Admin }
 import ./protection
+import ./queries
 import ./state { Years, database }
 
 pub fn add_routes(edit router: http.Router<Text>) {
@@ -34,6 +35,7 @@ fn show(_: Admin, request: Request) -> PeriodView {
 data NewPeriod is Json { years: Years }
 
 fn set(admin: Admin, request: Request, period: NewPeriod) -> Response {
+  queries.require_only(request, [])
   database.write(request, admin, (state, tx) => {
     earlier = state.retention.map(years => "{years}") else "none"
     state.retention = period.years

@@ -15,6 +15,7 @@ import ./fingerprints
 import ./if_match
 import ./listing { Listing, Paging }
 import ./protection
+import ./queries
 import ./retention
 import ./state { FileSize, Key, Name, Original, State, database, max_statement_size }
 
@@ -90,6 +91,7 @@ fn upload(
     added == (customer, date, name) and saved == body.bytes
   }
 
+  queries.require_only(request, [])
   require_plain_file(request)
   key: Key = (customer, date, name)
   file = body.bytes
@@ -236,7 +238,7 @@ fn version_of(original: Original) -> http.Version {
 // A Bool would also take `1` or `on`.
 pub data DeletionOptions is http.Query { correction: Text = "" }
 
-pub fn delete(
+fn delete(
   admin: Admin,
   request: Request,
   customer: Name,
@@ -262,6 +264,7 @@ pub fn delete(
     }
   }
 
+  queries.require_only(request, ["correction"])
   condition = request.header_bytes("if-match")
   database.write(request, admin, (state, tx) => {
     if not access.may_delete(tx) { panic("only administrators reach this route") }
@@ -317,6 +320,7 @@ fn move(
       and sent.contains(version_of(stored.original).etag())
   }
 
+  queries.require_only(request, [])
   from: Key = (customer, date, name)
   to: Key = (new.customer else customer, new.date else date, new.name else name)
   if to == from {
