@@ -3,8 +3,8 @@ import server/scenarios { Reply, becomes_true, move_clock, set_disk_fault, wait 
 import ./main
 import ./samples
 import ./scenes {
-  Stop, admin, customer, dated, hold, is_conflict, mailer, release_hold, restart, set_free_space,
-  set_years, upload,
+  Stop, admin, customer, dated, fill_disk, hold, is_conflict, mailer, release_hold, restart,
+  set_free_space, set_years, upload,
 }
 
 with scenarios
@@ -302,16 +302,6 @@ test "whatever fails, a purge counts each statement once, and heeds a hold that 
 
     for i in [0, 1, 68, 69] { expect is_intact(owner(i), "2011-01-31") }
   })
-}
-
-// The store may take an upload or two before it finds that the disk is full.
-fn fill_disk() {
-  set_free_space(0)
-  statuses = List.filled_by(5, i => {
-    upload(dated("late{i}", "2027-01-31"), samples.noise(9_000 + i, 100_000)).status()
-  })
-
-  expect statuses.last() == 507
 }
 
 test "on a full disk, a purge removes even a large base, whose members move once there's room" {

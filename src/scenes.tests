@@ -2,6 +2,7 @@
 import codec
 import sha256
 import server/scenarios { Reply, TestClient, as_user }
+import ./samples
 
 pub const settings = [
   "ADMIN_TOKENS=root:admin-token-0123456789",
@@ -73,4 +74,14 @@ pub fn restart(stop: Stop) {
 
 pub fn set_free_space(size: Int) {
   scenarios.main_host().edit_disk(disk => { disk.free_bytes = size })
+}
+
+// The store may take an upload or two before it finds that the disk is full.
+pub fn fill_disk() {
+  set_free_space(0)
+  statuses = List.filled_by(5, i => {
+    upload(dated("late{i}", "2027-01-31"), samples.noise(9_000 + i, 100_000)).status()
+  })
+
+  expect statuses.last() == 507
 }
