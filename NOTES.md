@@ -24,6 +24,8 @@ None.
     was.
 15. Even after a crash, a moved statement is at one of its two paths, never both or neither.
 16. A request to change something is never carried out with a parameter of its query ignored.
+17. A purge, a conversion that isn't paused, and the freeing of a deleted base never wait for the
+    clock to catch up.
 
 ## Other rules
 - "By range" means both bytes and dates: a download takes a Range header, and a customer's list
@@ -76,6 +78,7 @@ None.
 - A purge goes on if the administrator who ordered it loses their token. Any other can cancel it.
 - A purge spares a statement that's held or retained when its turn comes, and that one waits for
   another purge. Nothing is deleted merely because it expired or was released.
+- If the clock is set back, a purge goes by the new time, and so spares whatever is retained again.
 - A purge goes on after a crash, and counts nothing twice. Canceling it is final, and can be
   repeated. It affects families and proposals as any deletion does.
 - A write that repeats an Idempotency-Key within a day isn't done again, even if it's an upload

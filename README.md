@@ -180,7 +180,8 @@ slower among 95.
 - That a list has just the statements between its dates, and that its cursor and the other routes say
   nothing of other customers.
 - Finding similar files, when reviews happen, the quality of proposals, and withdrawing stale ones.
-- That conversions, deletions and purges finish, and go on from their place after a restart.
+- That conversions, deletions and purges finish, go on from their place after a restart, and don't
+  wait for a clock that has been set back.
 - That this build reads the data that the first one saved (test/support/old_data).
 
 The tests compare generated histories with a plain archive, and simulate crashes, power failures,

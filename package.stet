@@ -6,5 +6,7 @@ limits src/main.stet
   may read $BACKUP_SENT
   // `including` lets an operator link a subfolder to another disk, which they name in MORE_DATA.
   may edit ($DATA or data) including $MORE_DATA
+  // Work that was lined up in any other way might wait for a clock that has been set back.
+  only src/steps may use store.Due.add
   // A change that called this would be left out of the proofs in `State.rules`.
   nobody may use saved_state.Tx.skip_proof

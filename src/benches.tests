@@ -133,10 +133,10 @@ pub fn Bench.order_purge(edit self, dry_run: Bool) -> Text {
 pub fn Bench.purge(self, id: Str) -> Purge { @state.purges.get(id) else panic("it was ordered") }
 
 // A purge's step has no role, so the rules decide what it may remove.
-pub fn Bench.purge_step(edit self, id: Str) {
+pub fn Bench.purge_step(edit self, id: Str, is_late: Bool = false) {
   var job = saved_state.fake_tx("", now, 0)
   before = copy @state
-  purging.step(edit @state, edit @tx, id)
+  purging.step(edit @state, edit @tx, id, is_late)
   saved_state.run_rules(before, @state, edit job)
   expect job.broken_rule is none
 
@@ -154,9 +154,9 @@ pub fn Bench.purge_step(edit self, id: Str) {
 
 // Takes one step of the background work, or returns false if there's none left.
 pub fn Bench.step(edit self) -> Bool {
-  if @state.families.all_by(it => it.retiring_at.index).keys() is [family, ..] {
+  if @state.families.all_by(it => it.retiring.index).keys() is [family, ..] {
     @change((state, tx) => deletion.step(edit state, edit tx, family))
-  } else if @state.proposals.all_by(it => it.due.index).keys() is [proposal, ..] {
+  } else if @state.proposals.all_by(it => it.waiting.index).keys() is [proposal, ..] {
     @change((state, tx) => conversions.step(edit state, edit tx, proposal))
   } else if @state.running_purge() is some((purge, _)) {
     @purge_step(purge)

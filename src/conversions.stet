@@ -72,11 +72,12 @@ fn begin(edit state: State, edit tx: Tx, proposal: Proposal) -> Conversion {
     converted: 1,
     saved_bytes: candidate.delta_size() - candidate.original.size,
     due: tx.now,
+    turn: steps.next_turn(edit state),
   }
 }
 
 pub fn run() {
-  jobs.when_due(database, state => state.proposals.times(it => it.due), step)
+  jobs.when_due(database, state => state.proposals.times(it => it.waiting), step)
 }
 
 pub fn step(edit state: State, edit tx: Tx, id: Str) {
@@ -96,6 +97,7 @@ pub fn step(edit state: State, edit tx: Tx, id: Str) {
 
   conversion.saved_bytes += stored_before - state.totals.stored_bytes
   conversion.due = steps.next_time(conversion.due, tx.now)
+  conversion.turn = steps.next_turn(edit state)
   state.proposals.put(id, Proposal { ..proposal, status, conversion })
 
   // Those that stayed behind may have another layout among them.

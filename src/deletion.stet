@@ -39,9 +39,11 @@ pub fn remove(edit state: State, edit tx: Tx, key: Key, statement: Statement) ->
   tx.allow_when_full()
   archive.leave(edit state, key, statement)
   if statement.form is :base {
+    turn = steps.next_turn(edit state)
     _ = state.families.update(statement.family, family => {
       family.retiring_at = tx.now
       family.awaits_successor = true
+      family.turn = turn
     })
   }
 
@@ -63,7 +65,7 @@ pub fn choose_successor(edit state: State, edit tx: Tx, id: Str) {
 }
 
 pub fn retire_families() {
-  jobs.when_due(database, state => state.families.times(it => it.retiring_at), step)
+  jobs.when_due(database, state => state.families.times(it => it.retiring), step)
 }
 
 // Stores some of a retiring family's members again, as if they had just been uploaded.
@@ -89,8 +91,10 @@ pub fn step(edit state: State, edit tx: Tx, id: Str) {
   }
 
   spec moved = state
+  turn = steps.next_turn(edit state)
   _ = state.families.update(id, family => {
     family.retiring_at = family.retiring_at.map(time => steps.next_time(time, tx.now))
+    family.turn = turn
   })
 
   prove contents.all_unharmed(moved, state)

@@ -43,6 +43,7 @@ fn add_routes(edit router: http.Router<Text>) {
   router.background(() => conversions.run())
   router.background(() => deletion.retire_families())
   router.background(() => purging.run())
+  router.background(() => purging.take_late_steps())
   router.health("/healthz", () => true)
 }
 

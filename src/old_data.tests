@@ -44,8 +44,11 @@ test "a new upload finds an earlier build's family" with scenarios {
   })
 }
 
+// That build saved the time of the next step, which is yet to come if the clock has gone back.
 test "an earlier build's paused conversion goes on from where it stopped" with scenarios {
+  years_back = each(0, 20)
   with_old_data(() => {
+    scenarios.move_clock(-24h * 365 * years_back)
     proposal = "/proposals/{admin().get("/proposals").text_at("items.0.id")}"
     paused = admin().get(proposal)
     expect paused.text_at("status") == "paused" and paused.int_at("conversion.converted") == 64

@@ -2,9 +2,12 @@
 // families doesn't change, so each one has a single turn. One that gets a new key is no longer
 // covered.
 import error
+import tasks
 import time { Date }
 import server/jobs
+import server/rules
 import server/saved_state { Tx }
+import server/store
 import ./books
 import ./contents
 import ./deletion
@@ -46,16 +49,32 @@ pub fn begin(edit state: State, edit tx: Tx, through: Date, dry_run: Bool) -> (T
     earlier_purges: state.purges.size(),
   }
 
-  purge = Purge { order, due: tx.now }
+  purge = Purge { order, due: tx.now, turn: steps.next_turn(edit state) }
   state.purges.insert(id, purge)
   (id, purge)
 }
 
 pub fn run() {
-  jobs.when_due(database, state => state.purges.times(it => it.due), step)
+  jobs.when_due(
+    database,
+    state => state.purges.times(it => it.waiting),
+    (state, tx, id) => { step(edit state, edit tx, id, is_late: false) },
+  )
 }
 
-pub fn step(edit state: State, edit tx: Tx, id: Str) {
+// Takes any step that's late. A sleep is timed by the steady clock, which can't be set back.
+pub fn take_late_steps() {
+  while not tasks.is_canceled() {
+    waiting = store.read_state(database.state(), state => state.running_purge())
+    _ = tasks.sleep(patience)
+    (id, purge) = waiting else continue
+    database.change(rules.no_caller(), (state, tx) => {
+      if state.purges.get(id) == purge { step(edit state, edit tx, id, is_late: true) }
+    })
+  }
+}
+
+pub fn step(edit state: State, edit tx: Tx, id: Str, is_late: Bool) {
   claim if books.are_right(old state) { books.are_right(state) }
   claim if books.are_right(old state) {
     every key: Key {
@@ -84,7 +103,7 @@ pub fn step(edit state: State, edit tx: Tx, id: Str) {
       }
     }
 
-    work += take_turn(edit state, edit tx, id, edit purge, key)
+    work += take_turn(edit state, edit tx, id, edit purge, key, is_late)
     work += hold_work * state.holds.count_under(key.0)
     purge.last_key = key
     if work >= steps.max_bytes { break }
@@ -92,13 +111,21 @@ pub fn step(edit state: State, edit tx: Tx, id: Str) {
 
   if batch.is_empty() { purge.status = :done }
   purge.due = steps.next_time(purge.due, tx.now)
+  purge.turn = steps.next_turn(edit state)
   spec walked = state
   state.purges.put(id, purge)
   prove contents.all_unharmed(walked, state)
 }
 
 // Deletes the statement, spares it or passes it by. Returns how much of the step's work that was.
-fn take_turn(edit state: State, edit tx: Tx, id: Str, edit purge: Purge, key: Key) -> Int {
+fn take_turn(
+  edit state: State,
+  edit tx: Tx,
+  id: Str,
+  edit purge: Purge,
+  key: Key,
+  is_late: Bool,
+) -> Int {
   claim purge.order == old purge.order and purge.deleted >= old purge.deleted
   claim if books.are_right(old state) { books.are_right(state) }
   claim if books.are_right(old state) { contents.others_unharmed(old state, state, key) }
@@ -127,7 +154,7 @@ fn take_turn(edit state: State, edit tx: Tx, id: Str, edit purge: Purge, key: Ke
   tx.log_after_commit("{line} purge {id}")
 
   if statement.form is :base and state.families.has(statement.family) {
-    if tx.now - purge.due < patience {
+    if not is_late {
       deletion.choose_successor(edit state, edit tx, statement.family)
     }
 

@@ -73,11 +73,7 @@ test "a purged base has a successor at once, unless the step is late" {
   for number in 1..5 { bench.hold(number) }
   (id, family, is_late) =
     (bench.order_purge(dry_run: false), bench.statement(0).family, each(false, true))
-  if is_late {
-    _ = bench.state.purges.update(id, purge => purge.due -= patience)
-  }
-
-  bench.purge_step(id)
+  bench.purge_step(id, is_late)
   bench.expect_intact()
   expect bench.state.families.size() == if is_late { 1 } else { 2 }
 

@@ -9,6 +9,7 @@ import ./contents
 import ./delta { Delta }
 import ./protection
 import ./retention
+import ./steps
 
 const name_bytes = ascii_set_where(c => c is 'a'..='z' | 'A'..='Z' | '0'..='9' | '-' | '_' | '.')
 
@@ -73,12 +74,15 @@ pub data Family {
   next_position: Int = 0,
   retiring_at: Moment? = none,  // If the representative was deleted, when more members will move.
   awaits_successor: Bool = false,  // whether one has yet to be chosen to take its place
+  turn: Int = 0,  // its next step's, if it's retiring
 }
 
-pub data FamilyIndexes { retiring_at: store.Due }
+pub data FamilyIndexes { retiring: store.Due }
 
 pub FamilyIndexes is store.Indexes<Text, Family> {
-  fn add_keys(edit self, _id: Text, family: Family) { @retiring_at.add(family.retiring_at) }
+  fn add_keys(edit self, _id: Text, family: Family) {
+    steps.line_up(edit @retiring, family.retiring_at else return, family.turn)
+  }
 }
 
 pub fn Family.stored_bytes(self) -> Int { @base_size + @delta_bytes }
@@ -117,6 +121,7 @@ pub data Conversion {
   converted: Int,
   saved_bytes: Int,
   due: Moment,
+  turn: Int = 0,
 }
 
 // A proposal to make the family's member at `position` the base of a new family.
@@ -132,15 +137,18 @@ pub data Proposal {
 pub data ProposalIndexes {
   open_for: store.Index<Text>,
   open_into: store.Index<Text>,
-  due: store.Due,
+  waiting: store.Due,
 }
 
 pub ProposalIndexes is store.Indexes<Text, Proposal> {
   fn add_keys(edit self, _id: Text, proposal: Proposal) {
     if not proposal.status.is_open { return }
     @open_for.add_unique(proposal.family)
-    if proposal.conversion is some(conversion) { @open_into.add_unique(conversion.target) }
-    if proposal.status is :converting { @due.add(proposal.conversion?.due) }
+    conversion = proposal.conversion else return
+    @open_into.add_unique(conversion.target)
+    if proposal.status is :converting {
+      steps.line_up(edit @waiting, conversion.due, conversion.turn)
+    }
   }
 }
 
@@ -171,15 +179,16 @@ pub data Purge {
   spared: Int = 0,
   last_key: Key? = none,  // how far it has got
   due: Moment,
+  turn: Int = 0,
 }
 
-pub data PurgeIndexes { running: store.Index<Text>, due: store.Due }
+pub data PurgeIndexes { running: store.Index<Text>, waiting: store.Due }
 
 pub PurgeIndexes is store.Indexes<Text, Purge> {
   fn add_keys(edit self, _id: Text, purge: Purge) {
     if purge.status is not :running { return }
     @running.add_unique("")  // They share one key, so only one can run.
-    @due.add(purge.due)
+    steps.line_up(edit @waiting, purge.due, purge.turn)
   }
 }
 
@@ -198,6 +207,7 @@ pub type State {
   pub retention: Years? = none,
   pub holds: Table<(Text, Text), Hold, OnDisk> = Table(),  // by customer and name
   pub purges: Table<Text, Purge, OnDisk, PurgeIndexes> = Table(),
+  pub last_turn: Int = 0,  // the latest that a step was given
 }
 
 pub State is store.Tables
@@ -304,6 +314,7 @@ pub State is saved_state.Stored {
       retention: period,
       holds,
       purges,
+      last_turn: _,
     } = after
 
     originals_fixed = statements.all_changes(before.statements, (_, was, now) => {
