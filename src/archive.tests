@@ -1,3 +1,4 @@
+import /test/support/mailings
 import ./benches { Bench }
 import ./samples
 
@@ -180,6 +181,38 @@ test "differences can copy from any page of a base" {
   bench.add(0, base)
   bench.add(1, concat([base[60_000..], "moved", base[..60_000]]))
   expect bench.statement(1).delta_size() < 50
+  bench.expect_intact()
+}
+
+// With this text, a small statement has a fingerprint of a large one.
+fn with_rows(rows: Int, person: Int) -> List<u8> {
+  mailings.text_file(mailings.prose(4, 0, 3_000), rows, mailings.prose(4, 1, 17_000), person)
+}
+
+// slow/after_large.stet times this.
+test "small statements aren't compared with a large base, even if it has small members" {
+  set_time_limit(2m)
+  var bench = Bench()
+  large = with_rows(145_000, 0)
+  bench.add(0, large)
+
+  // An earlier build let these join.
+  base = Base(large)
+  for i in 100..each(100, 103) {
+    file = with_rows(10, i)
+    delta = base.diff(file)
+    fit = Fit { family: bench.statement(0).family, size: delta.stored_size(), delta }
+    join(edit bench.state, edit bench.tx, benches.key(i), benches.original(file), fit)
+    bench.files[i] = file
+  }
+
+  stored = bench.state.totals.stored_bytes
+  for i in 1..=10 {
+    expect bench.plan(with_rows(10, i)).bytes_read(bench.state) < 21_000
+    bench.add(i, with_rows(10, i))
+  }
+
+  expect bench.state.totals.stored_bytes - stored < 21_000 + 9 * 600
   bench.expect_intact()
 }
 
