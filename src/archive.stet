@@ -30,6 +30,9 @@ pub fn fit_under(limit: FileSize, family: Str, base: Base, file: [u8]) -> Fit? {
       and fit.size < limit
   }
 
+  // Every statement that joins a family does so by a `Fit` from here.
+  claim if result is not none { base.bytes.size <= 2 * file.size + 32_768 }
+
   delta = base.diff(file)
   size = delta.stored_size()
   if size < limit { Fit { family, delta, size } } else { none }

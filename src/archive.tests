@@ -216,6 +216,39 @@ test "small statements aren't compared with a large base, even if it has small m
   bench.expect_intact()
 }
 
+type Padding = Int where 0 <= it <= 300
+type Way = uploaded | proposed | as_successor
+
+// Padding adds no fingerprints, so files of any size look alike.
+fn padded(layout: Int, person: Int, kilobytes: Padding) -> List<u8> {
+  concat([samples.statement(layout, person), List.filled(kilobytes * 1_024, u8(' '))])
+}
+
+test "however a file became a base, no other has to read much more than its own size" (
+  way: Way,
+  first: Padding,
+  others: [Padding; 4],
+) {
+  set_time_limit(5m)
+  var bench = Bench()
+  if way is not :uploaded { bench.add(9, samples.statement(1, 9)) }
+  bench.add(0, padded(2, 0, first))
+  for i, padding in others { bench.add(i + 1, padded(2, i + 1, padding)) }
+
+  match way {
+    :uploaded => {}
+    :proposed => if bench.review(9) is some(proposal) { bench.command(proposal, :accept) }
+    :as_successor => bench.delete(9)
+  }
+
+  bench.settle()
+  for number, file in bench.files {
+    most = 2 * file.size + 32_768
+    expect bench.state.family(bench.statement(number).family).base_size <= most
+    expect bench.plan(file).bytes_read(bench.state) <= bench.state.families.size() * most
+  }
+}
+
 test "a refiled statement keeps its place in its family, even as the base" {
   var bench = benches.drifted(3, 0)
   number = each(0, 1)
