@@ -93,8 +93,9 @@ None.
 - A download has the upload's Content-Type, except that HTML, CSS and scripts are sent as plain
   text, and a multipart or malformed type as application/octet-stream.
 - A request for several byte ranges gets the whole file.
-- A file joins a family whenever that's smaller than storing it whole, however slightly. It's
-  compared with the three bases that its fingerprints say are most like it, and the newer wins a tie.
+- A file joins a family whenever that's smaller than storing it whole, however slightly, unless the
+  base is too large for it (README.md). It's compared with the three bases that its fingerprints say
+  are most like it, and the newer wins a tie.
 - Among 20 layouts that each have 1% of their bytes to themselves, a statement finds its own
   layout's base, whichever build stored that. README.md says where sampling fails.
 - A file of under 32 bytes has no fingerprints, and is stored whole. Files are compared as they're

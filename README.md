@@ -79,6 +79,14 @@ none ran.
 A crash just after a change can lose its lines, so check the last attempts before one. For a purge,
 that's the `deleted` lines of its latest step, which has 64 at most. Its counts are still right.
 
+## How large a base can be
+
+A file is compared with the whole of a base, so a large base would slow a small file down. **A file
+joins a family only if the base is at most twice the file's size, plus 32 KiB.** That goes for
+uploads, conversions and the members of a deleted base. So small statements get a base of their own,
+even if a large one has their layout. Any that an earlier build put in a large base's family stay
+there, and are slower to download, but new ones don't join them.
+
 ## How alike layouts can be
 
 Each base has 32 fingerprints, which lead a statement to the bases that are like it. If more than
@@ -125,7 +133,7 @@ slower among 95.
 - When a purge that isn't a dry run reaches a statement, it removes it if it's covered, expired and
   not held. Every statement that it doesn't remove keeps its bytes.
 - A file's differences describe exactly that file, and the search for a base offers only those that
-  are smaller than it.
+  are smaller than it. It offers none from a base of over twice the file's size plus 32 KiB.
 - An upload stores the bytes that were sent, unless its base changed after the two were compared.
   The first two checks below cover that case.
 - Reading any range of a stored file gives exactly those bytes, and takes at most one base.
@@ -187,7 +195,8 @@ slower among 95.
 The tests compare generated histories with a plain archive, and simulate crashes, power failures,
 full and failing disks, and races. test/largest.stet runs the built server on 8 MiB files,
 test/long_mailing.stet on 100,100 uploads with idempotency keys, test/purge.stet on a purge of half of
-40,000 statements, test/move.stet on a move during a purge, slow/shared_fonts.stet on 14 layouts that
+40,000 statements, test/move.stet on a move during a purge, slow/after_large.stet on a mailing
+that follows a large statement, slow/shared_fonts.stet on 14 layouts that
 differ by 1%, and slow/million.stet on a million statements.
 
 In the last, on four cores, 20.2 GB of statements came to 239 MB of bases and differences, in a

@@ -21,7 +21,8 @@ pub spec fn Fit.suits(self, state: State, file: [u8]) -> Bool {
   }
 }
 
-// Returns none unless the differences take fewer bytes than `limit`.
+// Returns none unless the base may serve the file, and the differences take fewer bytes than
+// `limit`.
 pub fn fit_under(limit: FileSize, family: Str, base: Base, file: [u8]) -> Fit? {
   claim if result is some(fit) {
     fit.family == family
@@ -33,6 +34,7 @@ pub fn fit_under(limit: FileSize, family: Str, base: Base, file: [u8]) -> Fit? {
   // Every statement that joins a family does so by a `Fit` from here.
   claim if result is not none { base.bytes.size <= 2 * file.size + 32_768 }
 
+  if not bases.may_serve(base.bytes.size, file.size) { return none }
   delta = base.diff(file)
   size = delta.stored_size()
   if size < limit { Fit { family, delta, size } } else { none }
@@ -62,7 +64,7 @@ pub spec fn Plan.suits(self, state: State, file: [u8]) -> Bool {
 pub fn plan(state: State, file: [u8], sketch: [u64]) -> Plan {
   claim if books.are_right(state) { result.suits(state, file) }
 
-  shortlist = similarity.shortlist(state, sketch)
+  shortlist = similarity.shortlist(state, sketch, file.size)
   choice = similarity.choose(state, shortlist, file)
   Plan { sketch, shortlist, fit: best_fit(state, choice.candidates, file), choice }
 }
@@ -74,9 +76,9 @@ pub fn Plan.bytes_read(self, state: State) -> Int {
 
 // Uploads that arrive together with a new layout all find no family. Looking again keeps them from
 // founding one each.
-fn Plan.is_current(self, state: State) -> Bool {
+fn Plan.is_current(self, state: State, size: Size) -> Bool {
   if @fit is some(fit) { return state.is_open(fit.family) }
-  similarity.shortlist(state, @sketch) == @shortlist
+  similarity.shortlist(state, @sketch, size) == @shortlist
 }
 
 // Stores a statement. The plan has to be for this file, but may have been made before the change.
@@ -97,7 +99,12 @@ pub fn add(
   }
 
   similarity.save_sketches(edit state, planned.choice)
-  fit = if planned.is_current(state) { planned.fit } else { plan(state, file, planned.sketch).fit }
+  fit = if planned.is_current(state, file.size) {
+    planned.fit
+  } else {
+    plan(state, file, planned.sketch).fit
+  }
+
   if fit is some(found) {
     join(edit state, edit tx, key, original, found)
   } else {

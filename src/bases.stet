@@ -5,6 +5,12 @@ import ./state { State }
 // Saved bases depend on this, so it can't change.
 const page_size = 32_768
 
+// Comparing a file with a base reads all of that, and rebuilding the file may too. So a base has to
+// be in proportion to each file that uses it.
+pub fn may_serve(base_size: Size, file_size: Size) -> Bool {
+  base_size <= 2 * file_size + page_size
+}
+
 // Whether the family's pages are those of this base.
 pub spec fn holds(state: State, family: Str, base: [u8]) -> Bool {
   every number in 0..base.size.ceil_div(page_size) { has_page(state, family, base, number) }

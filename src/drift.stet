@@ -121,7 +121,9 @@ fn judge(candidate: Member, sample: Sample) -> Finding? {
     size = member.statement.delta_size()
     compared += 1
     stored += size
-    gained += max(size - base.diff(member.file).stored_size(), 0)  // It only moves if it gains.
+    if archive.fit_under(size, member.statement.family, base, member.file) is some(fit) {
+      gained += size - fit.size  // It only moves if it gains.
+    }
   }
 
   if gained == 0 or gained * 100 < stored * min_percent_gained { return none }

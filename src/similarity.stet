@@ -18,8 +18,8 @@ data Lookalike { family: Text, sketch: List<u64> }
 
 // Returns the families whose sketches share the most fingerprints with a file's, best first. It has
 // more than `max_candidates` only if the rest aren't clearly worse than the first.
-pub fn shortlist(state: State, sketch: [u64]) -> List<Text> {
-  ranked = lookalikes(state, sketch)
+pub fn shortlist(state: State, sketch: [u64], size: Size) -> List<Text> {
+  ranked = lookalikes(state, sketch, size)
   best = Gaps(sketch, (ranked.first() else return []).sketch)
   var families = List<Text>()
   for rank, other in ranked.first_items(max_shortlisted) {
@@ -31,12 +31,15 @@ pub fn shortlist(state: State, sketch: [u64]) -> List<Text> {
   families
 }
 
-fn lookalikes(state: State, sketch: [u64]) -> List<Lookalike> {
+// Leaves out the bases that are too large for a file of this size.
+fn lookalikes(state: State, sketch: [u64], size: Size) -> List<Lookalike> {
   var families = Set<Text>()
   for fingerprint in sketch {
     sharing = state.sketches.all_with_key(it => it.fingerprint, fingerprint)
     families.extend(sharing.reversed().limit(max_shortlisted).keys())
   }
+
+  families.retain(family => bases.may_serve(state.family(family).base_size, size))
 
   // Ids sort by age, so the newer family wins a tie.
   var found = families.keys().sorted().reversed().map(family => Lookalike {
