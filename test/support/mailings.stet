@@ -29,3 +29,16 @@ pub fn text_file(heading: Str, rows: Int, small_print: Str, person: Int) -> List
   file.add(small_print)
   file.into_bytes()
 }
+
+fn noise(seed: Int, size: Size) -> List<u8> {
+  var rng = random.new(u64(seed))
+  List.filled_by(size, _ => u8(rng.below(256)))
+}
+
+const logo_layouts: List<List<u8>> =
+  List.filled_by(20, i => concat([noise(0, 4_000), noise(i + 1, 16_000)]))
+
+// The same 4,000 bytes, then 16,000 that belong to one of 20 layouts, and the customer's line.
+pub fn logo_file(layout: Int, person: Int) -> List<u8> {
+  concat([logo_layouts[layout], "Customer {person}\n"])
+}
