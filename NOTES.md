@@ -118,8 +118,11 @@ None.
 - Deleting a proposal's candidate, or either of its bases, cancels it, even if it's paused. A
   canceled conversion keeps what it has moved.
 - If a conversion's new base has itself moved to a later one, its next step cancels it.
-- When a base is deleted, one of its family's latest members founds a new family, and the rest are
-  stored again. Until they all have been, the old family is listed with no representative.
+- When a base is deleted, the member that has the most of it founds a new family, and the rest are
+  stored again. Until they all have been, the old family is listed with no representative. That
+  successor is one of the 64 latest, unless one of 512 from across the family is clearly better.
+- Whenever a deleted base's members have grown in moving by as much as another base would cost, one
+  of those that grew founds a family too. Growth of up to a tenth doesn't count.
 - A deleted base can't be fetched from the moment it's deleted. Its bytes go once the statements
   that depend on it have moved, which starts at once.
 - On a full disk, uploads get 507, and downloads, moves, deletions and purges go on. But deleting a

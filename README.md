@@ -188,6 +188,7 @@ slower among 95.
 - That a list has just the statements between its dates, and that its cursor and the other routes say
   nothing of other customers.
 - Finding similar files, when reviews happen, the quality of proposals, and withdrawing stale ones.
+- That the members of a deleted base stay about as small as they were.
 - That conversions, deletions and purges finish, go on from their place after a restart, and don't
   wait for a clock that has been set back.
 - That this build reads the data that the first one saved (test/support/old_data).
@@ -195,7 +196,8 @@ slower among 95.
 The tests compare generated histories with a plain archive, and simulate crashes, power failures,
 full and failing disks, and races. test/largest.stet runs the built server on 8 MiB files,
 test/long_mailing.stet on 100,100 uploads with idempotency keys, test/purge.stet on a purge of half of
-40,000 statements, test/move.stet on a move during a purge, slow/after_large.stet on a mailing
+40,000 statements, test/move.stet on a move during a purge, test/deleted_base.stet on the base of
+5,000 that another layout has joined, slow/after_large.stet on a mailing
 that follows a large statement, slow/shared_fonts.stet on 14 layouts that
 differ by 1%, and slow/million.stet on a million statements.
 

@@ -55,7 +55,7 @@ fn best_fit(state: State, families: [Text], file: [u8]) -> Fit? {
 }
 
 // Where a file would go. With no fit, it would be the base of a new family.
-pub type Plan { sketch: List<u64>, shortlist: List<Text>, choice: Choice, fit: Fit? }
+pub type Plan { sketch: List<u64>, shortlist: List<Text>, choice: Choice, pub readonly fit: Fit? }
 
 pub spec fn Plan.suits(self, state: State, file: [u8]) -> Bool {
   if @fit is some(fit) { fit.suits(state, file) }

@@ -75,6 +75,7 @@ pub data Family {
   retiring_at: Moment? = none,  // If the representative was deleted, when more members will move.
   awaits_successor: Bool = false,  // whether one has yet to be chosen to take its place
   turn: Int = 0,  // its next step's, if it's retiring
+  lost_bytes: Int = 0,  // how much its members have grown in moving, since one became a base
 }
 
 pub data FamilyIndexes { retiring: store.Due }
