@@ -95,13 +95,16 @@ None.
 - A request for several byte ranges gets the whole file.
 - A file joins a family whenever that's smaller than storing it whole, however slightly, unless the
   base is too large for it (README.md). It's compared with the three bases that its fingerprints say
-  are most like it, and the newer wins a tie.
+  are most like it. If more than three look alike, the oldest of those takes the third place.
+- A file prefers a newer base to an older one only if that's clearly better. Its differences have to
+  be a tenth smaller, or be smaller and copy more in passages of 64 bytes or over, by 0.5% of the
+  file. So the statements of a layout that has no base stay together.
 - Among 20 layouts that each have 1% of their bytes to themselves, a statement finds its own
   layout's base, whichever build stored that. README.md says where sampling fails.
 - A file of under 32 bytes has no fingerprints, and is stored whole. Files are compared as they're
   sent, so compressed or encrypted ones save little.
 - A family is one base and the statements that use it. So an accepted proposal founds a new family,
-  and only those that get smaller move there. Families aren't merged.
+  and only those for which its base is clearly better move there. Families aren't merged.
 - A family is reviewed when 8, 16, 32, 64 and 128 statements have joined it, then after every 256,
   and when a conversion finishes. Deleting any of its statements brings on a review too, while a
   proposal is waiting to be accepted or another review is under way.

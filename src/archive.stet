@@ -40,15 +40,30 @@ pub fn fit_under(limit: FileSize, family: Str, base: Base, file: [u8]) -> Fit? {
   if size < limit { Fit { family, delta, size } } else { none }
 }
 
-// Returns the smallest differences from one of these families, if they're smaller than the file.
+// Returns none unless a stored statement would be clearly smaller with this base. If it moved for
+// less, the statements of its layout would be scattered, and each part would need a base.
+pub fn better_fit(state: State, key: Key, family: Str, base: Base, file: [u8]) -> Fit? {
+  claim if result is some(fit) {
+    fit.family == family and fit.delta.describes(file, base.bytes)
+  }
+
+  fit = try fit_under(state.statement(key).stored_size(), family, base, file)
+  current = state.deltas.get(key) else return fit
+  if fit.delta.clearly_beats(current, file.size) { fit } else { none }
+}
+
+// Returns the differences from one of these families, if any are smaller than the file. A newer
+// family has to be clearly better, so that the files that none of them suits stay together.
 fn best_fit(state: State, families: [Text], file: [u8]) -> Fit? {
   claim if result is some(fit) { fit.delta.stored_size() < file.size }
   claim if books.are_right(state) and result is some(fit) { fit.suits(state, file) }
 
   var best: Fit? = none
-  for family in families {
+  for family in families.sorted() {
     base = bases.read_whole(state, family)
-    if fit_under(best?.size else file.size, family, Base(base), file) is some(fit) { best = fit }
+    fit = fit_under(best?.size else file.size, family, Base(base), file) else continue
+    if best is some(older) and not fit.delta.clearly_beats(older.delta, file.size) { continue }
+    best = fit
   }
 
   best

@@ -1,5 +1,5 @@
 // Carries out an accepted proposal. Its candidate becomes the base of a new family, and then each
-// member that's smaller as differences from that base moves there.
+// member that's clearly smaller as differences from that base moves there.
 import error
 import json { Json }
 import server/jobs
@@ -153,7 +153,7 @@ fn move_if_smaller(
 
   member = state.statement(key)
   file = archive.read(state, key, member)
-  fit = archive.fit_under(member.stored_size(), conversion.target, base, file) else return
+  fit = archive.better_fit(state, key, conversion.target, base, file) else return
   archive.leave(edit state, key, member)
   archive.join(edit state, edit tx, key, member.original, fit)
   conversion.converted += 1

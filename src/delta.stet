@@ -9,6 +9,22 @@ pub data Delta is Bytes { steps: List<Step> }
 // Returns the number of bytes that it takes to save this.
 pub fn Delta.stored_size(self) -> Size { bytes.encode(self).size }
 
+// No copy this long comes by chance, even among texts that have the same few words.
+const min_passage = 64
+
+fn Delta.passage_bytes(self) -> Int {
+  @steps.sum(step => if step.size >= min_passage { step.size } else { 0 })
+}
+
+// Of two bases that suit a file equally, one is a little better by chance. To be clearly better, it
+// has to save a tenth, or have passages that the other lacks for one in 200 of the file's bytes.
+pub fn Delta.clearly_beats(self, other: Delta, file_size: Size) -> Bool {
+  (size, other_size) = (@stored_size(), other.stored_size())
+  size < other_size
+    and ((other_size - size) * 10 >= other_size
+      or (@passage_bytes() - other.passage_bytes()) * 200 >= file_size)
+}
+
 pub spec fn Delta.takes(self, size: Int) -> Bool {
   @stored_size() returns _ and @stored_size() == size
 }

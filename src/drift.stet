@@ -2,7 +2,7 @@
 // candidates on a few samples, so it's quick even for a million members.
 import ./archive
 import ./delta { Base }
-import ./state { State, Statement }
+import ./state { Key, State, Statement }
 
 // A new layout shows first among the latest members, so they get a sample of their own.
 const latest_count = 256
@@ -29,16 +29,16 @@ pub fn find_better_base(state: State, id: Str, first_span: Int = latest_count) -
   if waiting is some(candidate) and members > latest_count {
     (from, upto) = (candidate.rank - latest_count / 2, candidate.rank + latest_count / 2)
     neighbors = take_sample(state, id, max(from, 1), min(upto, members))
-    if judge(candidate, neighbors) is some(finding) { findings.push(finding) }
+    if judge(state, candidate, neighbors) is some(finding) { findings.push(finding) }
   }
 
-  findings.append(findings_among(take_sample(state, id, 1, members), waiting))
+  findings.append(findings_among(state, take_sample(state, id, 1, members), waiting))
 
   // Drift among the latest members is followed back, to see how many of the earlier ones it
   // affects.
   var span = first_span
   while span < members - 1 {
-    found = findings_among(take_sample(state, id, members - span, members), waiting)
+    found = findings_among(state, take_sample(state, id, members - span, members), waiting)
     if found.is_empty() { break }
     findings.append(found)
     span *= 4
@@ -51,7 +51,7 @@ pub fn find_better_base(state: State, id: Str, first_span: Int = latest_count) -
 
 // A member's rank counts the earlier ones that are still there. Positions have gaps where members
 // have left, so a sample of those would overcount whoever comes after a gap.
-data Member { rank: Int, statement: Statement, file: List<u8> }
+data Member { rank: Int, key: Key, statement: Statement, file: List<u8> }
 
 fn rank_at(state: State, id: Str, position: Int) -> Int {
   state.statements.all_by(it => it.place).under(id).before((id, position)).count()
@@ -61,6 +61,7 @@ fn read_member(state: State, id: Str, position: Int) -> Member {
   (key, statement) = state.member_at(id, position) else panic("that member hasn't left")
   Member {
     rank: rank_at(state, id, position),
+    key,
     statement,
     file: archive.read(state, key, statement),
   }
@@ -97,15 +98,16 @@ fn take_sample(state: State, id: Str, from: Int, upto: Int) -> Sample {
 }
 
 // Tries a few of the sample's members as a base, and any candidate that's waiting.
-fn findings_among(take sample: Sample, waiting: Member?) -> List<Finding> {
+fn findings_among(state: State, take sample: Sample, waiting: Member?) -> List<Finding> {
   // Those with the largest differences have drifted most, but the very largest may be a one-off.
   sample.members.sort_by(member => -member.statement.delta_size())
   size = sample.members.size
   tried = min(candidate_count, size)
-  var findings =
-    List.filled_by(tried, i => i * size / tried).filter_map(at => judge(sample.members[at], sample))
+  var findings = List
+    .filled_by(tried, i => i * size / tried)
+    .filter_map(at => judge(state, sample.members[at], sample))
 
-  if waiting is some(candidate) and judge(candidate, sample) is some(finding) {
+  if waiting is some(candidate) and judge(state, candidate, sample) is some(finding) {
     findings.push(finding)
   }
 
@@ -113,7 +115,7 @@ fn findings_among(take sample: Sample, waiting: Member?) -> List<Finding> {
 }
 
 // Returns none unless the candidate would be a clearly better base for the sample's other members.
-fn judge(candidate: Member, sample: Sample) -> Finding? {
+fn judge(state: State, candidate: Member, sample: Sample) -> Finding? {
   base = Base(candidate.file)
   var compared = 0, stored = 0, gained = 0
   for member in sample.members {
@@ -121,7 +123,8 @@ fn judge(candidate: Member, sample: Sample) -> Finding? {
     size = member.statement.delta_size()
     compared += 1
     stored += size
-    if archive.fit_under(size, member.statement.family, base, member.file) is some(fit) {
+    if archive.better_fit(state, member.key, member.statement.family, base, member.file)
+        is some(fit) {
       gained += size - fit.size  // It only moves if it gains.
     }
   }

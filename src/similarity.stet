@@ -72,7 +72,14 @@ pub fn choose(state: State, shortlisted: [Text], file: [u8]) -> Choice {
   // Those that tie stay in the shortlist's order.
   wins = gaps.map(one => gaps.count(other => other.excess_over(one) > 0))
   ranked = List.filled_by(shortlisted.size, i => i).sorted_by(i => -wins[i])
-  Choice { candidates: ranked[..max_candidates].map(i => copy shortlisted[i]), new_sketches }
+  var candidates = ranked[..max_candidates].map(i => copy shortlisted[i])
+
+  // If none of them suits the file, it goes to the oldest, with the rest of its layout.
+  if shortlisted.min() is some(oldest) and not candidates.has(oldest) {
+    candidates[max_candidates - 1] = oldest
+  }
+
+  Choice { candidates, new_sketches }
 }
 
 // Most bases never need a fine sketch, so one is saved when it has first been made.
