@@ -111,6 +111,8 @@ None.
 - A base is proposed if it shrinks a sample's differences by a tenth, and is estimated to save more
   than it costs. The estimate comes from a few dozen statements, so it's rough, and drift that's
   thinly spread may be found by one review and missed by the next.
+- If that finds nothing, a review looks among 128 members for some that differ from the base in the
+  same way, and takes those as its sample. README.md says when that misses a layout.
 - A proposal needs an administrator's approval, so nothing is converted until one accepts it. Only
   the members of a deleted base move unasked.
 - A family has one open proposal. While it's waiting, every review estimates its candidate afresh,

@@ -79,6 +79,23 @@ none ran.
 A crash just after a change can lose its lines, so check the last attempts before one. For a purge,
 that's the `deleted` lines of its latest step, which has 64 at most. Its counts are still right.
 
+## How many layouts a review finds
+
+Layouts that share a logo or small print begin in one family. Each gets its own base by a proposal,
+and when a conversion ends, the next is proposed. With up to 20 equally common layouts, in any
+order, accepting them all takes about one proposal for each, and ends at about the size that a base
+for each would give. They may be accepted while the mailing is still arriving.
+
+A review draws 128 of a family's members, and tries four of them against the rest. It needs three
+that have a third of their differences in common with one of the four. So **a review can miss a
+layout that's less than a twentieth of its family,** and one that's mixed with a much more common
+layout may never be tried. With 20 equally common layouts, about one review in 100,000 finds none of
+them. With 40 it's one in 50, and with 64, one in five. Asking again gives the same answer, until
+the family has grown or shrunk. A layout that's missed takes more space, and nothing is damaged.
+
+An earlier build's conversions may have scattered a layout over many families. Each part then needs
+a proposal of its own, since families aren't merged.
+
 ## How large a base can be
 
 A file is compared with the whole of a base, so a large base would slow a small file down. **A file
@@ -198,7 +215,7 @@ full and failing disks, and races. test/largest.stet runs the built server on 8 
 test/long_mailing.stet on 100,100 uploads with idempotency keys, test/purge.stet on a purge of half of
 40,000 statements, test/move.stet on a move during a purge, test/deleted_base.stet on the base of
 5,000 that another layout has joined, slow/after_large.stet on a mailing
-that follows a large statement, slow/shared_fonts.stet on 14 layouts that
+that follows a large statement, slow/many_layouts.stet on 20 layouts in one mailing, slow/shared_fonts.stet on 14 layouts that
 differ by 1%, and slow/million.stet on a million statements.
 
 In the last, on four cores, 20.2 GB of statements came to 239 MB of bases and differences, in a

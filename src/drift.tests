@@ -52,3 +52,25 @@ test "the estimate covers recent drift that goes back beyond the latest members"
   drifted_bytes = List.filled_by(88, i => bench.statement(450 + i).delta_size()).sum()
   expect drifted_bytes / 2 < finding.estimated_saving < drifted_bytes
 }
+
+// A wide sample is sure to have some customer twice, but a base would help only that customer.
+test "a customer who happens to be sampled twice doesn't stand for others" {
+  set_time_limit(2m)
+  var bench = Bench()
+  layout = samples.noise(0, 300)
+  for i in 0..1_200 {
+    bench.add(i, concat([layout, samples.noise(1 + i % 599, 100), "{i}"]))
+    if i >= 700 and i % 50 == 0 { expect finding_in(bench) is none }
+  }
+}
+
+test "a layout among 19 others is found, with about the saving that it would bring" {
+  var bench = Bench()
+  layouts = List.filled_by(20, i => concat([samples.noise(0, 300), samples.noise(i + 1, 300)]))
+  for i in 0..400 { bench.add(i, concat([layouts[i % 20], "{i}"])) }
+  finding =
+    find_among_many_layouts(bench.state, bench.statement(0).family) else panic("nothing was found")
+
+  saving = 19 * 300 - 300
+  expect finding.position % 20 != 0 and saving / 3 < finding.estimated_saving < saving * 2
+}

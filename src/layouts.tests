@@ -88,7 +88,7 @@ test "20 layouts get their bases, whether proposals are accepted after the maili
   set_time_limit(10m)
   mailing = Mailing {
     layouts: 20,
-    copies: 30,
+    copies: 15,
     order: each(Order.all),
     kind: each(Kind.all),
     seed: 1,
