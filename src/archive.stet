@@ -70,7 +70,13 @@ fn best_fit(state: State, families: [Text], file: [u8]) -> Fit? {
 }
 
 // Where a file would go. With no fit, it would be the base of a new family.
-pub type Plan { sketch: List<u64>, shortlist: List<Text>, choice: Choice, pub readonly fit: Fit? }
+pub type Plan {
+  sketch: List<u64>,
+  shortlist: List<Text>,
+  choice: Choice,
+  family_count: Int,
+  pub readonly fit: Fit?,
+}
 
 pub spec fn Plan.suits(self, state: State, file: [u8]) -> Bool {
   if @fit is some(fit) { fit.suits(state, file) }
@@ -81,7 +87,8 @@ pub fn plan(state: State, file: [u8], sketch: [u64]) -> Plan {
 
   shortlist = similarity.shortlist(state, sketch, file.size)
   choice = similarity.choose(state, shortlist, file)
-  Plan { sketch, shortlist, fit: best_fit(state, choice.candidates, file), choice }
+  fit = best_fit(state, choice.candidates, file)
+  Plan { sketch, shortlist, choice, family_count: state.families.size(), fit }
 }
 
 // Returns how many bytes of bases were read to make the plan.
@@ -90,9 +97,13 @@ pub fn Plan.bytes_read(self, state: State) -> Int {
 }
 
 // Uploads that arrive together with a new layout all find no family. Looking again keeps them from
-// founding one each.
+// founding one each. One that has just missed a new base would be left behind by its conversion.
 fn Plan.is_current(self, state: State, size: Size) -> Bool {
-  if @fit is some(fit) { return state.is_open(fit.family) }
+  if @fit is some(fit) {
+    if not state.is_open(fit.family) { return false }
+    if state.families.size() == @family_count { return true }
+  }
+
   similarity.shortlist(state, @sketch, size) == @shortlist
 }
 

@@ -117,3 +117,13 @@ test "each command gives the status that it names, where it's allowed" {
     "- - canceled",
   ]
 }
+
+test "an upload that was planned just before a proposal was accepted joins the new family" {
+  var bench = benches.drifted(2, 10)
+  file = samples.statement(2, 99)
+  plan = bench.plan(file)
+  _ = bench.accept_proposal()
+  bench.add_as_planned(99, file, plan)
+  bench.settle()
+  expect bench.statement(99).family == bench.statement(bench.new_base()).family
+}
