@@ -89,8 +89,8 @@ for each would give. They may be accepted while the mailing is still arriving.
 A review draws 128 of a family's members, and tries four of them against the rest. It needs three
 that have a third of their differences in common with one of the four. So **a review can miss a
 layout that's less than a twentieth of its family,** and one that's mixed with a much more common
-layout may never be tried. With 20 equally common layouts, about one review in 100,000 finds none of
-them. With 40 it's one in 50, and with 64, one in five. Asking again gives the same answer, until
+layout may never be tried. With 20 equally common layouts, under one review in 100,000 finds none of
+them. With 40 it's about one in 40, and with 64, one in four. Asking again gives the same answer, until
 the family has grown or shrunk. A layout that's missed takes more space, and nothing is damaged.
 
 An earlier build's conversions may have scattered a layout over many families. Each part then needs

@@ -64,9 +64,9 @@ pub fn run() {
 
 // Takes any step that's late. A sleep is timed by the steady clock, which can't be set back.
 pub fn take_late_steps() {
-  while not tasks.is_canceled() {
+  loop {
     waiting = store.read_state(database.state(), state => state.running_purge())
-    _ = tasks.sleep(patience)
+    if tasks.sleep(patience) is not :woke { return }
     (id, purge) = waiting else continue
     database.change(rules.no_caller(), (state, tx) => {
       if state.purges.get(id) == purge { step(edit state, edit tx, id, is_late: true) }
@@ -111,8 +111,8 @@ pub fn step(edit state: State, edit tx: Tx, id: Str, is_late: Bool) {
 
   if batch.is_empty() { purge.status = :done }
   purge.due = steps.next_time(purge.due, tx.now)
-  purge.turn = steps.next_turn(edit state)
   spec walked = state
+  purge.turn = steps.next_turn(edit state)
   state.purges.put(id, purge)
   prove contents.all_unharmed(walked, state)
 }
