@@ -8,5 +8,7 @@ limits src/main.stet
   may edit ($DATA or data) including $MORE_DATA
   // Work that was lined up in any other way might wait for a clock that has been set back.
   only src/steps may use store.Due.add
+  // A route that saved this way would be left out of the claim about queries in src/main.stet.
+  only src/purging may use saved_state.Database.change
   // A change that called this would be left out of the proofs in `State.rules`.
   nobody may use saved_state.Tx.skip_proof
