@@ -169,8 +169,7 @@ slower among 95.
   tested.
 - They say what a deletion, a move or an upload does when it's carried out. That a good request is
   carried out, that its reply says so truly, and that nothing panics, are only tested.
-- They say nothing of how long a request takes, or of how well a base is chosen. REVIEWS.md has a
-  known fault in each.
+- They say nothing of how long a request takes, or of how well a base is chosen.
 - They trust the store's library, and assume that the saved counts and sizes were right to begin
   with (src/books.stet). That's proved for a new archive, but nothing audits an existing data folder.
   They don't cover restoring a backup, which loses later holds.
@@ -205,6 +204,7 @@ slower among 95.
 - That a list has just the statements between its dates, and that its cursor and the other routes say
   nothing of other customers.
 - Finding similar files, when reviews happen, the quality of proposals, and withdrawing stale ones.
+- That a base that's too large for a file isn't even read for it.
 - That the members of a deleted base stay about as small as they were.
 - That conversions, deletions and purges finish, go on from their place after a restart, and don't
   wait for a clock that has been set back.
@@ -214,9 +214,9 @@ The tests compare generated histories with a plain archive, and simulate crashes
 full and failing disks, and races. test/largest.stet runs the built server on 8 MiB files,
 test/long_mailing.stet on 100,100 uploads with idempotency keys, test/purge.stet on a purge of half of
 40,000 statements, test/move.stet on a move during a purge, test/deleted_base.stet on the base of
-5,000 that another layout has joined, slow/after_large.stet on a mailing
-that follows a large statement, slow/many_layouts.stet on 20 layouts in one mailing, slow/shared_fonts.stet on 14 layouts that
-differ by 1%, and slow/million.stet on a million statements.
+5,000 that another layout has joined, slow/after_large.stet on a mailing that follows a large
+statement, slow/many_layouts.stet on 20 layouts in one mailing, slow/shared_fonts.stet on 14 layouts
+that differ by 1%, and slow/million.stet on a million statements.
 
 In the last, on four cores, 20.2 GB of statements came to 239 MB of bases and differences, in a
 data folder of about 650 MB. The server took 2,300 uploads a second, in about 110 MB of memory.

@@ -50,7 +50,7 @@ fn mailing(has_large: Bool) -> Cost {
 
   Console.print("{cost}")
   check(exec.stop(running, :term, 30s) is :exited(0), "the server stops cleanly")
-  io.rename("data", "data-{has_large}")
+  io.remove_tree("data")
   cost
 }
 

@@ -53,7 +53,7 @@ fn stored_after<E>(work: fn() fails E) -> Int {
   work()
   size = stored()
   check(exec.stop(running, :term, 30s) is :exited(0), "the server stops cleanly")
-  io.rename("data", "data-{Clock.now().micros()}")
+  io.remove_tree("data")
   size
 }
 

@@ -57,7 +57,7 @@ fn remove_base(removal: Removal, later_count: Int) {
   }
 
   check(exec.stop(running, :term, 30s) is :exited(0), "the server stops cleanly")
-  io.rename("data", "data-{removal}-{later_count}")
+  io.remove_tree("data")
 }
 
 fn main() {
